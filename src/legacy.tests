@@ -43,3 +43,57 @@ test "edges that would leave a band empty are refused" {
   expect not opens(sealed(concat(["CGT1", [0, 0, 1, 0x03, 0xe8, 0x12]])))
   expect not opens(sealed(concat(["CGT1", [2, 0, 0, 0, 9, 0, 9, 0x12, 0x30]])))
 }
+
+const edges = "weight edges: 120 g\ncolor edges: 70\nblemish edges: 2.0%\n"
+
+// Returns the four bytes that hold the eight cells.
+fn cells(rules: Str) -> List<u8> { copy Legacy.compile("{edges}{rules}")[13..17] }
+
+test "rules compile to the table that was packed by hand" {
+  rules = """
+    outlet 1: weight under 120 g, color under 70, blemish at most 2.0%
+    outlet 2: weight under 120 g, color under 70
+    outlet 4: weight under 120 g, blemish over 2%
+    outlet 3: weight at most 119 g
+
+    outlet 8: color at least 70, blemish at least 2.1%  # the order of measures is free
+    outlet 7: color over 69
+    outlet 5: blemish under 2.1%
+    outlet 6: any fruit
+    """
+  expect Legacy.compile("{edges}{rules}") == eight_cells()
+  expect Legacy.compile("{edges}{rules}\n".replace("\n", "\r\n")) == eight_cells()
+}
+
+test "the first rule that matches wins, and other fruit goes to outlet 0" {
+  expect cells("") == [0, 0, 0, 0]
+  expect cells("outlet 15: color at least 70") == [0, 0xff, 0, 0xff]
+  expect cells("outlet 0: color at least 70\noutlet 3: any fruit") == [0x33, 0, 0x33, 0]
+}
+
+test "a mistake in a rule is refused, with its line" {
+  (rule, message) = each(
+    ("outlet 1: weight at least 121 g", "the limit isn't between two bands"),
+    ("outlet 1: weight over 120 g", "the limit isn't between two bands"),
+    ("outlet 1: blemish under 2.0%", "the limit isn't between two bands"),
+    ("outlet 1: color at least 70 and under 70", "no fruit can meet these limits"),
+    ("outlet 1: blemish over 2.05%", "expected a percentage, as in 2.5%"),
+    ("outlet 1: blemish over 100.1%", "the number is too large"),
+    ("outlet 1: weight under 120", "expected whole grams, as in 120 g"),
+    ("outlet 1: weight below 120 g", "expected at least, over, at most or under"),
+    ("outlet 1: colors under 70", "expected weight, color or blemish"),
+    ("outlet 1: any fruit\0", "expected a comma or the end of the line"),
+    ("outlet 16: any fruit", "the number is too large"),
+  )
+  expect cells("\n{rule}") fails BadRules { line: 5, message: said } and said == message
+}
+
+test "edges must come first, rise and fit the table" {
+  expect Legacy.compile("") fails BadRules { line: 1, .. }
+  expect Legacy.compile("weight edges: none\noutlet 1: any fruit") fails BadRules { line: 2, .. }
+  expect Legacy.compile(edges.replace("70", "70, 70")) fails BadRules { line: 2, .. }
+
+  most = List.filled_by(31, at => "{at + 1}").join(", ")
+  expect opens(Legacy.compile(edges.replace("70", most)))
+  expect Legacy.compile(edges.replace("70", "{most}, 32")) fails BadRules { line: 2, .. }
+}
