@@ -1,0 +1,73 @@
+// How a measure's edges cut its readings into bands.
+import ./measures { Measure, Range, Reading }
+
+pub const max_bands = 32
+
+pub type Band = Int where 0 <= it < max_bands
+
+// A run of neighboring bands. Both ends are included.
+pub data Span { first: Band, last: Band } where first <= last
+
+pub fn Span.only(band: Band) -> Span { Span { first: band, last: band } }
+
+pub fn Span.has(self, band: Int) -> Bool { @first <= band <= @last }
+
+pub type Axis { pub readonly measure: Measure, pub readonly edges: List<Reading> }
+  claim @edges.size < max_bands
+  claim every i in 0..@edges.size, j in 0..i { @edges[j] < @edges[i] }
+  claim every edge in @edges { 1 <= first_above(@measure, edge) <= @measure.top }
+
+// Returns the lowest reading of the band above an edge.
+fn first_above(measure: Measure, edge: Reading) -> Int {
+  match measure.on_edge {
+    :above => edge
+    :below => edge + 1
+  }
+}
+
+// Returns none if there are too many edges, or they would leave a band empty.
+pub fn Axis.of(measure: Measure, edges: [Reading]) -> Axis? {
+  claim if result is some(axis) { axis.measure == measure and axis.edges == edges }
+
+  if edges.size >= max_bands { return none }
+  if not edges.all(edge => 1 <= first_above(measure, edge) <= measure.top) { return none }
+  for i in 1..edges.size {
+    invariant every k in 0..i, j in 0..k { edges[j] < edges[k] }
+
+    if edges[i - 1] >= edges[i] { return none }
+  }
+
+  Axis { measure, edges }
+}
+
+pub fn Axis.all_bands(self) -> Span { Span { first: 0, last: @edges.size } }
+
+// The comparisons in ot_band, in legacy/lookup.c.
+pub spec fn passes_in_old_lookup(measure: Measure, reading: Int, edge: Int) -> Bool {
+  if measure == :blemish { reading > edge } else { reading >= edge }
+}
+
+pub fn Axis.band_of(self, reading: Reading) -> Band {
+  claim result <= @edges.size
+  claim every at, edge in @edges {
+    (at < result) == passes_in_old_lookup(@measure, reading, edge)
+  }
+
+  @edges.find_where(edge => reading < first_above(@measure, edge)) else @edges.size
+}
+
+// Returns exactly the readings that fall in these bands.
+pub fn Axis.readings(self, span: Span) -> Range {
+  require span.last <= @edges.size
+  claim result.high <= @measure.top
+  claim every reading in 0..=@measure.top { result.has(reading) == span.has(@band_of(reading)) }
+
+  low = if span.first == 0 { 0 } else { first_above(@measure, @edges[span.first - 1]) }
+  high = if span.last == @edges.size {
+    @measure.top
+  } else {
+    first_above(@measure, @edges[span.last]) - 1
+  }
+
+  Range { low, high }
+}
