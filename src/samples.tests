@@ -1,5 +1,8 @@
 // Tables that several modules' tests share.
 import crc
+import random
+import ./legacy { Legacy, Readings }
+import ./measures { Fruit, Reading }
 
 // Adds the checksum that a table ends with.
 pub fn sealed(body: [u8]) -> List<u8> {
@@ -11,4 +14,71 @@ pub fn sealed(body: [u8]) -> List<u8> {
 // Packed by hand. It has edges at 120 g, color 70 and 2.0% blemish, and outlets 1 to 8 in order.
 pub fn eight_cells() -> List<u8> {
   sealed(concat(["CGT1", [1, 1, 1], [0, 120, 0, 70, 0, 20], [0x12, 0x34, 0x56, 0x78]]))
+}
+
+// Draws rising edges, which are often neighbors or at an end of the scale.
+fn draw_edges(edit rng: random.Rng, most: Int, lowest: Int, highest: Int) -> List<Int> {
+  var edges = List<Int>()
+  for _ in 0..rng.below(most + 1) {
+    edges.push(match rng.below(4) {
+      0 => lowest + rng.below(3)
+      1 => highest - rng.below(3)
+      else => lowest + rng.below(min(highest - lowest, 400))
+    })
+  }
+
+  edges.sort()
+  edges.dedup()
+  edges
+}
+
+// Packs a table of random cells straight from the documented layout, with no rules behind it.
+pub fn random_table(seed: u32, most_edges: Int = 4) -> List<u8> {
+  var rng = random.new(seed)
+  weight = draw_edges(edit rng, most_edges, 1, 65535)
+  color = draw_edges(edit rng, most_edges, 1, 100)
+  blemish = draw_edges(edit rng, most_edges, 0, 999)
+
+  var body = concat(["CGT1", [u8(weight.size), u8(color.size), u8(blemish.size)]])
+  for edge in weight + color + blemish { body.put_be16(u16(edge)) }
+
+  outlet_count = [2, 3, 16][rng.below(3)]
+  for at in 0..(weight.size + 1) * (color.size + 1) * (blemish.size + 1) {
+    outlet = u8(rng.below(outlet_count))
+    if at % 2 == 0 { body.push(outlet << 4) } else { body[body.size - 1] |= outlet }
+  }
+
+  sealed(body)
+}
+
+// Returns both ends of a scale, and the readings on and beside each of these.
+fn readings_near(marks: [Reading], top: Reading) -> List<Reading> {
+  var near: List<Reading> = [0, top]
+  for mark in marks {
+    for reading in max(mark - 1, 0)..=min(mark + 1, top) { near.push_unique(reading) }
+  }
+
+  near
+}
+
+// Returns a fruit for every combination of the readings near these.
+pub fn fruit_near(weights: [Reading], colors: [Reading], blemishes: [Reading]) -> List<Fruit> {
+  var all = List<Fruit>()
+  for weight in readings_near(weights, 65535) {
+    for color in readings_near(colors, 100) {
+      for blemish in readings_near(blemishes, 1000) { all.push(Fruit { weight, color, blemish }) }
+    }
+  }
+
+  all
+}
+
+pub fn old_outlets(packed: [u8], all: [Fruit]) -> List<u8> {
+  readings = all.map(fruit => Readings {
+    weight: u16(fruit.weight),
+    color: u16(fruit.color),
+    blemish: u16(fruit.blemish),
+  })
+
+  Legacy.lookup(packed, readings) else panic("the old reader refused the table")
 }

@@ -1,0 +1,55 @@
+// Cells, which have one band of each measure, and blocks of them.
+import ./bands { Band, Span, max_bands }
+import ./measures { ByMeasure }
+
+pub type Cell = ByMeasure<Band>
+pub type Block = ByMeasure<Span>
+
+pub fn contains(block: Block, cell: Cell) -> Bool {
+  block.weight.has(cell.weight) and block.color.has(cell.color) and block.blemish.has(cell.blemish)
+}
+
+// Lists the cells in the order that a table packs them.
+pub fn cells(block: Block) -> List<Cell> {
+  claim every cell: Cell { result.has(cell) == contains(block, cell) }
+
+  var found = List<Cell>()
+  for weight in block.weight.first..block.weight.last + 1 {
+    invariant every cell: Cell {
+      found.has(cell) == (contains(block, cell) and cell.weight < weight)
+    }
+
+    for color in block.color.first..block.color.last + 1 {
+      invariant every cell: Cell {
+        found.has(cell) == (contains(block, cell) and is_before(cell, weight, color, 0))
+      }
+
+      for blemish in block.blemish.first..block.blemish.last + 1 {
+        invariant every cell: Cell {
+          found.has(cell) == (contains(block, cell) and is_before(cell, weight, color, blemish))
+        }
+
+        found.push(Cell { weight, color, blemish })
+      }
+    }
+  }
+
+  found
+}
+
+spec fn is_before(cell: Cell, weight: Int, color: Int, blemish: Int) -> Bool {
+  if cell.weight != weight { return cell.weight < weight }
+  if cell.color != color { return cell.color < color }
+  cell.blemish < blemish
+}
+
+const max_cells = max_bands * max_bands * max_bands
+
+// A value for each cell. It has room for the largest table, so that no cell is out of range.
+pub type Grid<T> { values: List<T> } where values.size == max_cells
+
+pub fn Grid.filled<T: Copy>(value: T) -> Grid<T> { Grid { values: List.filled(max_cells, value) } }
+
+pub fn Grid.at(self, cell: Cell) -> edit T {
+  @values[(cell.weight * max_bands + cell.color) * max_bands + cell.blemish]
+}

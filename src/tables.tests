@@ -1,0 +1,48 @@
+import ./legacy { Legacy }
+import ./samples { eight_cells, fruit_near, old_outlets, random_table, sealed }
+
+test "reads the table that was packed by hand" {
+  table = read(eight_cells())
+  expect table.axes.weight.edges == [120]
+  expect table.axes.color.edges == [70]
+  expect table.axes.blemish.edges == [20]
+  expect grid.cells(table.extent()).map(cell => table.outlets.at(cell)) == [1, 2, 3, 4, 5, 6, 7, 8]
+}
+
+test "fruit on and beside every edge goes where the old lookup sends it" (seed: u32) {
+  packed = random_table(seed)
+  table = read(packed)
+  all = fruit_near(table.axes.weight.edges, table.axes.color.edges, table.axes.blemish.edges)
+  expect all.map(fruit => table.outlet_for(fruit)) == old_outlets(packed, all)
+}
+
+test "each kind of damage is named" {
+  packed = eight_cells()
+  expect read("") fails Damage.not_a_table
+  expect read(packed[..each(4..21)]) fails Damage.wrong_size
+  expect read(concat([packed, [0]])) fails Damage.wrong_size
+  expect read(concat([packed[..13], [0x13], packed[14..]])) fails Damage.wrong_checksum
+  expect read(sealed(concat(["CGT1", [0, 1, 0, 0, 101, 0x12]]))) fails Damage.bad_edges
+  expect read(sealed(concat(["CGT1", [0, 0, 0, 0x11]]))) fails Damage.bad_padding
+}
+
+fn is_readable(packed: [u8]) -> Bool {
+  _ = read(packed) catch _ { return false }
+  true
+}
+
+// The checksum is often put right afterward, or it would hide all the other checks.
+test "a damaged table is refused just when the old reader refuses it" (
+  seed: u32,
+  position: u16,
+  new_byte: u8?,
+  is_resealed: Bool,
+) {
+  var packed = random_table(seed, most_edges: 2)
+  if is_resealed { packed.truncate(packed.size - 4) }
+  at = Int(position) % packed.size
+  if new_byte is some(byte) { packed[at] = byte } else { packed.truncate(at) }
+  if is_resealed { packed = sealed(packed) }
+
+  expect is_readable(packed) == (Legacy.lookup(packed, []) is not none)
+}
