@@ -28,3 +28,21 @@ pub fn ByMeasure.get(self, measure: Measure) -> edit T {
 }
 
 pub type Fruit = ByMeasure<Reading>
+
+// A range of readings for each measure.
+pub type Limits = ByMeasure<Range>
+
+pub fn meets(fruit: Fruit, limits: Limits) -> Bool {
+  limits.weight.has(fruit.weight)
+    and limits.color.has(fruit.color)
+    and limits.blemish.has(fruit.blemish)
+}
+
+// Writes a reading with its unit.
+pub fn Measure.amount(self, reading: Reading) -> Text {
+  match self {
+    :weight => "{reading} g"
+    :color => "{reading}"
+    :blemish => "{reading / 10}.{reading % 10}%"
+  }
+}

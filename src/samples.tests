@@ -1,8 +1,11 @@
 // Tables that several modules' tests share.
 import crc
 import random
+import ./bands { Span }
+import ./grid { Block }
 import ./legacy { Legacy, Readings }
 import ./measures { Fruit, Reading }
+import ./rules { Rule }
 
 // Adds the checksum that a table ends with.
 pub fn sealed(body: [u8]) -> List<u8> {
@@ -81,4 +84,32 @@ pub fn old_outlets(packed: [u8], all: [Fruit]) -> List<u8> {
   })
 
   Legacy.lookup(packed, readings) else panic("the old reader refused the table")
+}
+
+fn draw_span(edit rng: random.Rng, all: Span) -> Span {
+  one = rng.below(all.last + 1)
+  other = rng.below(all.last + 1)
+  match rng.below(4) {
+    0 => all
+    1 => Span { first: 0, last: one }
+    2 => Span { first: one, last: all.last }
+    else => Span { first: min(one, other), last: max(one, other) }
+  }
+}
+
+// Returns rules that overlap, and often share an outlet or hide one another.
+pub fn random_rules(seed: u32, extent: Block, count: Size) -> List<Rule> {
+  var rng = random.new(seed), drawn = List<Rule>()
+  outlet_count = [3, 16][rng.below(2)]
+  for _ in 0..count {
+    weight = draw_span(edit rng, extent.weight)
+    color = draw_span(edit rng, extent.color)
+    blemish = draw_span(edit rng, extent.blemish)
+    drawn.push(Rule {
+      block: Block { weight, color, blemish },
+      outlet: u8(rng.below(outlet_count)),
+    })
+  }
+
+  drawn
 }

@@ -3,7 +3,7 @@ import crc
 import cursor
 import ./bands { Axis }
 import ./grid { Block, Cell, Grid }
-import ./measures { ByMeasure, Fruit, Measure, Reading }
+import ./measures { ByMeasure, Fruit, Limits, Measure, Reading }
 
 pub type Outlet = u8 where it <= 15
 
@@ -33,6 +33,15 @@ pub fn Table.cell_of(self, fruit: Fruit) -> Cell {
 }
 
 pub fn Table.outlet_for(self, fruit: Fruit) -> Outlet { @outlets.at(@cell_of(fruit)) }
+
+// Returns the limits of the fruit that falls in a block.
+pub fn Table.readings(self, block: Block) -> Limits {
+  Limits {
+    weight: @axes.weight.readings(block.weight),
+    color: @axes.color.readings(block.color),
+    blemish: @axes.blemish.readings(block.blemish),
+  }
+}
 
 pub table Damage | message: Str {
   not_a_table    | "it isn't a grader table"
