@@ -1,12 +1,31 @@
 // Cells, which have one band of each measure, and blocks of them.
 import ./bands { Band, Span, max_bands }
-import ./measures { ByMeasure }
+import ./measures { ByMeasure, Measure }
 
 pub type Cell = ByMeasure<Band>
 pub type Block = ByMeasure<Span>
 
 pub fn contains(block: Block, cell: Cell) -> Bool {
   block.weight.has(cell.weight) and block.color.has(cell.color) and block.blemish.has(cell.blemish)
+}
+
+pub fn is_within(inner: Block, outer: Block) -> Bool {
+  inner.weight.is_within(outer.weight)
+    and inner.color.is_within(outer.color)
+    and inner.blemish.is_within(outer.blemish)
+}
+
+pub fn block_of(cell: Cell) -> Block {
+  Block {
+    weight: Span.only(cell.weight),
+    color: Span.only(cell.color),
+    blemish: Span.only(cell.blemish),
+  }
+}
+
+pub fn with_span(take block: Block, measure: Measure, span: Span) -> Block {
+  block.get(measure) = span
+  block
 }
 
 // Lists the cells in the order that a table packs them.
@@ -52,4 +71,21 @@ pub fn Grid.filled<T: Copy>(value: T) -> Grid<T> { Grid { values: List.filled(ma
 
 pub fn Grid.at(self, cell: Cell) -> edit T {
   @values[(cell.weight * max_bands + cell.color) * max_bands + cell.blemish]
+}
+
+pub fn Grid.fill<T: Plain>(edit self, block: Block, value: T) {
+  from value
+
+  claim every cell: Cell {
+    identical(@at(cell), if contains(block, cell) { value } else { (old self).at(cell) })
+  }
+
+  filling = cells(block)
+  for done, next in filling {
+    invariant every cell: Cell {
+      identical(@at(cell), if filling[..done].has(cell) { value } else { (old self).at(cell) })
+    }
+
+    @at(next) = value
+  }
 }
