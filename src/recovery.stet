@@ -2,7 +2,8 @@
 import ./draft { Draft }
 import ./grid { Cell, block_of, contains, is_within }
 import ./measures { Measure }
-import ./rules { Rule, outlet_by }
+import ./pruning
+import ./rules { Rule, is_needed, outlet_by }
 import ./tables { Table }
 
 pub fn recover(table: Table) -> List<Rule> {
@@ -11,6 +12,8 @@ pub fn recover(table: Table) -> List<Rule> {
     if contains(table.extent(), cell) { outlet_by(result, cell) == table.outlets.at(cell) }
   }
 
+  claim every at in 0..result.size { is_needed(result, at) }
+
   var so_far = Draft.new(table)
   while so_far.undecided(table.extent()).first() is some(seed) {
     invariant identical(so_far.table, table)
@@ -18,7 +21,7 @@ pub fn recover(table: Table) -> List<Rule> {
     so_far.add(grown(so_far, seed))
   }
 
-  so_far.rules
+  pruning.without_spares(so_far.rules)
 }
 
 fn grown(so_far: Draft, seed: Cell) -> Rule {

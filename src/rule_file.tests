@@ -29,9 +29,10 @@ test "the old compiler gives written rules the meaning that they have here" (see
   written = random_rules(seed, table.extent(), 6)
   compiled = tables.read(Legacy.compile(write(table, written)))
 
+  matches = rules.first_matches(written)
   expect compiled.axes == table.axes
   for cell in grid.cells(table.extent()) {
-    expected = rules.first_match(written, cell).map(at => written[at].outlet) else rules.end_of_belt
+    expected = matches.at(cell).map(at => written[at].outlet) else rules.end_of_belt
     expect compiled.outlets.at(cell) == expected
   }
 }

@@ -1,5 +1,5 @@
 // Ordered rules, and what they mean.
-import ./grid { Block, Cell, contains }
+import ./grid { Block, Cell, Grid, contains }
 import ./tables { Outlet }
 
 // Where fruit goes if no rule matches it.
@@ -7,9 +7,27 @@ pub const end_of_belt: Outlet = 0
 
 pub data Rule { block: Block, outlet: Outlet }
 
-// Returns the position of the rule that decides a cell.
-pub fn first_match(rules: [Rule], cell: Cell) -> Size? {
-  rules.find_where(rule => contains(rule.block, cell))
+// Returns the position of the rule that decides each cell.
+pub fn first_matches(rules: [Rule]) -> Grid<Size?> {
+  claim every cell: Cell {
+    result.at(cell) == rules.find_where(rule => contains(rule.block, cell))
+  }
+
+  var matches = Grid<Size?>.filled(none)
+  for at, rule in reverse rules {
+    invariant every cell: Cell {
+      match matches.at(cell) {
+        some(first) => at <= first < rules.size
+          and contains(rules[first].block, cell)
+          and every i in at..first { not contains(rules[i].block, cell) }
+        none => every i in at..rules.size { not contains(rules[i].block, cell) }
+      }
+    }
+
+    matches.fill(rule.block, at)
+  }
+
+  matches
 }
 
 // The outlet that these rules give a cell.
@@ -20,6 +38,13 @@ pub spec fn outlet_by(rules: [Rule], cell: Cell) -> Outlet {
 
 pub spec fn any_match(rules: [Rule], cell: Cell) -> Bool {
   any rule in rules { contains(rule.block, cell) }
+}
+
+// Whether removing this rule would change the outlet of one of its cells.
+pub spec fn is_needed(rules: [Rule], at: Int) -> Bool {
+  0 <= at < rules.size and any cell: Cell {
+    contains(rules[at].block, cell) and outlet_by(rules.without(at), cell) != outlet_by(rules, cell)
+  }
 }
 
 // A rule at the end only decides the cells that no other rule matches.
