@@ -3,19 +3,51 @@ import cli
 import io
 import system
 import ./legacy { Legacy }
+import ./recovery
+import ./rule_file
+import ./rules { Rule }
+import ./tables { Table }
 
 // Reads a citrus grader's outlet tables.
 type Command =
+  | rules(table: cli.File)                     // print the rules behind a table
   | compile(rules: cli.File, table: cli.File)  // make a new table from rules, by the old compiler
 
 Command is cli.Cli
 
-type Failure = bad_input(Text) | write_failed(Text)
+type Failure = bad_input(Text) | write_failed(Text) | not_recompiled(Text)
+
+data Recovered { table: Table, rules: List<Rule>, text: Text }
 
 // Editors on Windows may begin a file with a byte-order mark.
 fn read_text(file: cli.File) -> Text {
   text = io.read_text(file.path()) catch e { fail Failure.bad_input("{e.unquoted()}") }
   text.trim_prefix("\u{feff}")
+}
+
+// Reads a table and recovers its rules. The old compiler has the last word on whether they're
+// right.
+fn recover_file(file: cli.File) -> Recovered {
+  packed = io.read(file.path()) catch e { fail Failure.bad_input("{e.unquoted()}") }
+  table = tables.read(packed) catch damage { fail Failure.bad_input("{file}: {damage.message}") }
+  found = recovery.recover(table)
+  text = rule_file.write(table, found)
+
+  recompiled = Legacy.compile(text) catch e {
+    fail Failure.not_recompiled(
+      "the old compiler refused the recovered rules: line {e.line}: {e.message}"
+    )
+  }
+
+  if recompiled != packed {
+    fail Failure.not_recompiled("the recovered rules compile to a different table")
+  }
+
+  Recovered { table, rules: found, text }
+}
+
+fn print(text: Str) {
+  io.write_stdout(text) catch e { fail Failure.write_failed("the output is incomplete: {e}") }
 }
 
 fn compile(rules_file: cli.File, table_file: cli.File) {
@@ -28,6 +60,7 @@ fn compile(rules_file: cli.File, table_file: cli.File) {
 
 fn run(command: Command) -> u8 {
   match command {
+    :rules(table_file) => print(recover_file(table_file).text)
     :compile(rules_file, table_file) => compile(rules_file, table_file)
   }
 
@@ -47,6 +80,7 @@ fn main() -> u8 {
     match failure {
       :bad_input(message) => report_error(2, message)
       :write_failed(message) => report_error(3, message)
+      :not_recompiled(message) => report_error(4, message)
     }
   }
 }

@@ -17,3 +17,8 @@ expect_exit() {
 
 expect_exit 0 "$PROGRAM" compile "$examples/navels.rules" navels.tbl
 expect_exit 3 "$PROGRAM" compile "$examples/navels.rules" navels.tbl
+
+expect_exit 0 "$PROGRAM" rules navels.tbl
+mv out recovered.rules
+expect_exit 0 "$PROGRAM" compile recovered.rules again.tbl
+cmp navels.tbl again.tbl
