@@ -14,6 +14,10 @@ pub fn Span.has(self, band: Int) -> Bool { @first <= band <= @last }
 
 pub fn Span.is_within(self, outer: Span) -> Bool { outer.has(@first) and outer.has(@last) }
 
+pub fn Span.including(self, band: Band) -> Span {
+  Span { first: min(@first, band), last: max(@last, band) }
+}
+
 pub type Axis { pub readonly measure: Measure, pub readonly edges: List<Reading> }
   claim @edges.size < max_bands
   claim every i in 0..@edges.size, j in 0..i { @edges[j] < @edges[i] }

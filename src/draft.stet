@@ -61,22 +61,43 @@ pub fn Draft.add(edit self, rule: Rule) {
 pub fn Draft.stretched(self, rule: Rule, measure: Measure) -> Rule {
   proved require @is_safe(rule)
   claim @is_safe(result)
+  claim result.outlet == rule.outlet and is_within(rule.block, result.block)
 
   var span = copy rule.block.get(measure)
   while span.first > 0 and @can_add(along(rule, measure, Span.only(span.first - 1))) {
-    invariant @is_safe(along(rule, measure, span))
+    invariant @is_safe(along(rule, measure, span)) and rule.block.get(measure).is_within(span)
 
     span.first -= 1
   }
 
   highest = @table.extent().get(measure).last
   while span.last < highest and @can_add(along(rule, measure, Span.only(span.last + 1))) {
-    invariant @is_safe(along(rule, measure, span))
+    invariant @is_safe(along(rule, measure, span)) and rule.block.get(measure).is_within(span)
 
     span.last += 1
   }
 
   along(rule, measure, span)
+}
+
+// Drops each limit that a rule can do without, since fewer limits are easier to read.
+pub fn Draft.simplified(self, rule: Rule) -> Rule {
+  proved require @is_safe(rule)
+  claim @is_safe(result)
+
+  var simple = rule
+  for measure in Measure.all {
+    invariant @is_safe(simple)
+
+    all = @table.extent().get(measure)
+    now = simple.block.get(measure)
+    reach = @stretched(simple, measure).block.get(measure)
+    first = if reach.first == all.first { all.first } else { now.first }
+    last = if reach.last == all.last { all.last } else { now.last }
+    simple = along(simple, measure, Span { first, last })
+  }
+
+  simple
 }
 
 fn along(rule: Rule, measure: Measure, span: Span) -> Rule {

@@ -23,6 +23,29 @@ pub fn block_of(cell: Cell) -> Block {
   }
 }
 
+// Returns the smallest block that has all of these cells.
+pub fn block_around(members: [Cell]) -> Block {
+  require members.size > 0
+  claim every outer: Block {
+    if members.all(cell => contains(outer, cell)) { is_within(result, outer) }
+  }
+
+  var block = block_of(members[0])
+  for cell in members {
+    invariant every outer: Block {
+      if members.all(member => contains(outer, member)) { is_within(block, outer) }
+    }
+
+    block = Block {
+      weight: block.weight.including(cell.weight),
+      color: block.color.including(cell.color),
+      blemish: block.blemish.including(cell.blemish),
+    }
+  }
+
+  block
+}
+
 pub fn with_span(take block: Block, measure: Measure, span: Span) -> Block {
   block.get(measure) = span
   block

@@ -1,9 +1,9 @@
 // Recovers ordered rules from a table.
 import ./draft { Draft }
-import ./grid { Cell, block_of, contains, is_within }
-import ./measures { Measure }
+import ./grid { Cell, contains, is_within }
 import ./pruning
 import ./rules { Rule, is_needed, outlet_by }
+import ./search
 import ./tables { Table }
 
 pub fn recover(table: Table) -> List<Rule> {
@@ -15,25 +15,20 @@ pub fn recover(table: Table) -> List<Rule> {
   claim every at in 0..result.size { is_needed(result, at) }
 
   var so_far = Draft.new(table)
-  while so_far.undecided(table.extent()).first() is some(seed) {
+  while not so_far.undecided(table.extent()).is_empty() {
     invariant identical(so_far.table, table)
 
-    so_far.add(grown(so_far, seed))
+    proposals = search.best_proposals(so_far)
+    for proposal in proposals {
+      invariant identical(so_far.table, table)
+      invariant every other in proposals { so_far.is_safe(other.rule) }
+
+      // If a better proposal has taken some of its cells, it has to compete again.
+      if so_far.undecided(proposal.rule.block).size == proposal.gain {
+        so_far.add(so_far.simplified(proposal.rule))
+      }
+    }
   }
 
   pruning.without_spares(so_far.rules)
-}
-
-fn grown(so_far: Draft, seed: Cell) -> Rule {
-  proved require contains(so_far.table.extent(), seed)
-  claim so_far.is_safe(result)
-
-  var rule = Rule { block: block_of(seed), outlet: so_far.table.outlets.at(seed) }
-  for measure in Measure.all {
-    invariant so_far.is_safe(rule)
-
-    rule = so_far.stretched(rule, measure)
-  }
-
-  rule
 }

@@ -1,0 +1,49 @@
+#!/usr/bin/env python3
+# Runs the built program on tables with 32 bands of every measure, in the patterns that need the
+# most rules or the most searching. The tables are packed here, and not by the program.
+import itertools
+import os
+import random
+import struct
+import subprocess
+import time
+import zlib
+
+rng = random.Random(1)
+EDGES = [range(60, 370, 10), range(3, 96, 3), range(0, 155, 5)]
+PATTERNS = {
+    "noise": lambda w, c, b: rng.randrange(16),
+    "coin": lambda w, c, b: rng.randrange(2),
+    "checkers": lambda w, c, b: 1 + (w + c + b) % 2,
+    "specks": lambda w, c, b: rng.randrange(16) if rng.random() < 0.02 else 1,
+    "slopes": lambda w, c, b: (w + c + b) // 6,
+    "ball": lambda w, c, b: int((w - 16) ** 2 + (c - 16) ** 2 + (b - 16) ** 2 < 200),
+}
+
+
+def pack(cells):
+    body = b"CGT1" + bytes([31, 31, 31]) + struct.pack(">93H", *itertools.chain(*EDGES))
+    body += bytes(high << 4 | low for high, low in zip(cells[::2], cells[1::2]))
+    return body + struct.pack(">I", zlib.crc32(body))
+
+
+def run(*arguments, exit_code=0):
+    done = subprocess.run([os.environ["PROGRAM"], *arguments], capture_output=True, text=True)
+    assert (done.returncode, done.stderr) == (exit_code, ""), (arguments, done.returncode, done.stderr)
+    return done.stdout
+
+
+for name, pattern in PATTERNS.items():
+    cells = [pattern(*cell) for cell in itertools.product(range(32), repeat=3)]
+    with open(name, "wb") as file:
+        file.write(pack(cells))
+
+    started = time.monotonic()
+    rules = run("rules", name)
+    print(f"{name}: {rules.count('outlet ') - 1} rules in {time.monotonic() - started:.1f} s")
+
+    with open("recovered", "w") as file:
+        file.write(rules)
+    run("compile", "recovered", f"{name}.again")
+    with open(f"{name}.again", "rb") as file:
+        assert file.read() == pack(cells), name
