@@ -17,6 +17,12 @@ pub data Range { low: Reading, high: Reading } where low <= high
 
 pub fn Range.has(self, reading: Int) -> Bool { @low <= reading <= @high }
 
+// Returns the part of this range that's from `low` to `high`, if there is one.
+pub fn Range.cut_to(self, low: Int, high: Int) -> Range? {
+  if max(@low, low) > min(@high, high) { return none }
+  Range { low: max(@low, low), high: min(@high, high) }
+}
+
 pub data ByMeasure<T> { weight: T, color: T, blemish: T }
 
 pub fn ByMeasure.get(self, measure: Measure) -> edit T {
@@ -32,6 +38,12 @@ pub type Fruit = ByMeasure<Reading>
 // A range of readings for each measure.
 pub type Limits = ByMeasure<Range>
 
+pub const whole_scales = Limits {
+  weight: Range { low: 0, high: Measure.weight.top },
+  color: Range { low: 0, high: Measure.color.top },
+  blemish: Range { low: 0, high: Measure.blemish.top },
+}
+
 pub fn meets(fruit: Fruit, limits: Limits) -> Bool {
   limits.weight.has(fruit.weight)
     and limits.color.has(fruit.color)
@@ -45,4 +57,24 @@ pub fn Measure.amount(self, reading: Reading) -> Text {
     :color => "{reading}"
     :blemish => "{reading / 10}.{reading % 10}%"
   }
+}
+
+// Reads what `amount` writes. The unit is required, so that 0.5 can't be taken for 50%.
+pub fn Measure.parse_amount(self, text: Str) -> Reading? {
+  claim if result is some(reading) { reading <= @top }
+
+  number = try match self {
+    :weight => (try text.strip_suffix("g")).trim().parse_digits(10)
+    :color => text.parse_digits(10)
+    :blemish => parse_tenths((try text.strip_suffix("%")).trim())
+  }
+
+  if number <= @top { Reading.of(number) } else { none }
+}
+
+fn parse_tenths(text: Str) -> Int? {
+  (whole, places) = text.cut('.')
+  tenth = places else "0"
+  if whole.is_empty() or tenth.size != 1 { return none }
+  "{whole}{tenth}".parse_digits(10)
 }
