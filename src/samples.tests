@@ -55,7 +55,7 @@ pub fn random_table(seed: u32, most_edges: Int = 4) -> List<u8> {
 }
 
 // Returns both ends of a scale, and the readings on and beside each of these.
-fn readings_near(marks: [Reading], top: Reading) -> List<Reading> {
+pub fn readings_near(marks: [Reading], top: Reading) -> List<Reading> {
   var near: List<Reading> = [0, top]
   for mark in marks {
     for reading in max(mark - 1, 0)..=min(mark + 1, top) { near.push_unique(reading) }

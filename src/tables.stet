@@ -2,8 +2,8 @@
 import crc
 import cursor
 import ./bands { Axis }
-import ./grid { Block, Cell, Grid }
-import ./measures { ByMeasure, Fruit, Limits, Measure, Reading }
+import ./grid { Block, Cell, Grid, contains, is_within }
+import ./measures { ByMeasure, Fruit, Limits, Measure, Reading, meets, whole_scales }
 
 pub type Outlet = u8 where it <= 15
 
@@ -36,6 +36,11 @@ pub fn Table.outlet_for(self, fruit: Fruit) -> Outlet { @outlets.at(@cell_of(fru
 
 // Returns the limits of the fruit that falls in a block.
 pub fn Table.readings(self, block: Block) -> Limits {
+  require is_within(block, @extent())
+  claim every fruit: Fruit {
+    meets(fruit, result) == (meets(fruit, whole_scales) and contains(block, @cell_of(fruit)))
+  }
+
   Limits {
     weight: @axes.weight.readings(block.weight),
     color: @axes.color.readings(block.color),

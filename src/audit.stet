@@ -1,0 +1,92 @@
+// Compares a table with a buyer's requirement.
+import ./grid { Cell, block_of }
+import ./measures { Fruit, Limits, Measure, Range, meets, whole_scales }
+import ./requirements { Requirement }
+import ./tables { Table }
+
+pub type Direction = too_low | too_high
+
+// Readings of one measure that a cell lets through and the buyer refuses.
+pub data Fault { measure: Measure, direction: Direction, readings: Range }
+
+pub data Offense { cell: Cell, faults: List<Fault> }
+
+// `cell_count` is how many cells feed the outlet, whether or not they offend.
+pub data Finding { requirement: Requirement, cell_count: Size, offenses: List<Offense> }
+
+// The harm that an audit looks for: a fruit that reaches the buyer, and that they would refuse.
+pub spec fn is_missorted(table: Table, requirement: Requirement, fruit: Fruit) -> Bool {
+  meets(fruit, whole_scales)
+    and table.outlet_for(fruit) == requirement.outlet
+    and not meets(fruit, requirement.limits)
+}
+
+pub fn examine(table: Table, requirement: Requirement) -> Finding {
+  claim result.requirement == requirement
+  claim every fruit: Fruit {
+    if is_missorted(table, requirement, fruit) {
+      any offense in result.offenses { offense.cell == table.cell_of(fruit) }
+    }
+  }
+
+  claim every offense in result.offenses { holds_missorted(table, requirement, offense.cell) }
+
+  feeding = grid.cells(table.extent()).filter(cell => table.outlets.at(cell) == requirement.outlet)
+  offenses = feeding.filter_map(cell => offense_at(table, requirement, cell))
+  Finding { requirement, cell_count: feeding.size, offenses }
+}
+
+pub spec fn holds_missorted(table: Table, requirement: Requirement, cell: Cell) -> Bool {
+  any fruit: Fruit {
+    table.cell_of(fruit) == cell and is_missorted(table, requirement, fruit)
+  }
+}
+
+fn offense_at(table: Table, requirement: Requirement, cell: Cell) -> Offense? {
+  require grid.contains(table.extent(), cell), table.outlets.at(cell) == requirement.outlet
+  claim (result is not none) == holds_missorted(table, requirement, cell)
+  claim if result is some(offense) { offense.cell == cell }
+
+  sent = table.readings(block_of(cell))
+  faults = faults_of(sent, requirement.limits)
+
+  // If any fruit in the cell is refused, its lowest or its highest is.
+  spec lowest = Fruit { weight: sent.weight.low, color: sent.color.low, blemish: sent.blemish.low }
+  spec highest = Fruit {
+    weight: sent.weight.high,
+    color: sent.color.high,
+    blemish: sent.blemish.high,
+  }
+
+  prove table.cell_of(lowest) == cell and table.cell_of(highest) == cell
+  prove faults.is_empty()
+    or is_missorted(table, requirement, lowest)
+    or is_missorted(table, requirement, highest)
+
+  if faults.is_empty() { none } else { Offense { cell, faults } }
+}
+
+fn faults_of(sent: Limits, wanted: Limits) -> List<Fault> {
+  faults_in(:weight, sent.weight, wanted.weight)
+    + faults_in(:color, sent.color, wanted.color)
+    + faults_in(:blemish, sent.blemish, wanted.blemish)
+}
+
+fn faults_in(measure: Measure, sent: Range, wanted: Range) -> List<Fault> {
+  claim result.is_empty() == (wanted.has(sent.low) and wanted.has(sent.high))
+  claim every reading: Int {
+    result.any(fault => fault.readings.has(reading))
+      == (sent.has(reading) and not wanted.has(reading))
+  }
+
+  var faults = List<Fault>()
+  if sent.cut_to(sent.low, wanted.low - 1) is some(readings) {
+    faults.push(Fault { measure, direction: :too_low, readings })
+  }
+
+  if sent.cut_to(wanted.high + 1, sent.high) is some(readings) {
+    faults.push(Fault { measure, direction: :too_high, readings })
+  }
+
+  faults
+}
