@@ -2,15 +2,19 @@
 import cli
 import io
 import system
+import ./audit
 import ./legacy { Legacy }
 import ./recovery
+import ./report
+import ./requirements { Requirement }
 import ./rule_file
 import ./rules { Rule }
 import ./tables { Table }
 
 // Reads a citrus grader's outlet tables.
 type Command =
-  | rules(table: cli.File)                     // print the rules behind a table
+  | rules(table: cli.File)  // print the rules behind a table
+  | check(table: cli.File, requirements: cli.File)  // list the bands that a buyer would refuse
   | compile(rules: cli.File, table: cli.File)  // make a new table from rules, by the old compiler
 
 Command is cli.Cli
@@ -50,6 +54,25 @@ fn print(text: Str) {
   io.write_stdout(text) catch e { fail Failure.write_failed("the output is incomplete: {e}") }
 }
 
+fn read_requirements(file: cli.File) -> List<Requirement> {
+  parsed = requirements.parse(read_text(file)) catch requirements.BadLine(e) {
+    fail Failure.bad_input("{file}: line {e.number}: {e.mistake.message}")
+  }
+
+  // Every table would pass an empty file, which is more likely a mistake.
+  if parsed.is_empty() { fail Failure.bad_input("{file}: it has no requirements") }
+  parsed
+}
+
+// Returns whether the table meets all the requirements.
+fn check(table_file: cli.File, requirements_file: cli.File) -> Bool {
+  wanted = read_requirements(requirements_file)
+  recovered = recover_file(table_file)
+  findings = wanted.map(requirement => audit.examine(recovered.table, requirement))
+  print(report.write(recovered.table, recovered.rules, findings))
+  findings.all(finding => finding.offenses.is_empty())
+}
+
 fn compile(rules_file: cli.File, table_file: cli.File) {
   packed = Legacy.compile(read_text(rules_file)) catch legacy.BadRules(e) {
     fail Failure.bad_input("{rules_file}: line {e.line}: {e.message}")
@@ -61,6 +84,9 @@ fn compile(rules_file: cli.File, table_file: cli.File) {
 fn run(command: Command) -> u8 {
   match command {
     :rules(table_file) => print(recover_file(table_file).text)
+    :check(table_file, requirements_file) => if not check(table_file, requirements_file) {
+      return 1
+    }
     :compile(rules_file, table_file) => compile(rules_file, table_file)
   }
 

@@ -80,3 +80,54 @@ test "rules aren't printed if the old compiler makes another table of them" with
       == refused(4, "the recovered rules compile to a different table")
   })
 }
+
+const buyer: Str = embed "../examples/buyer.txt"
+
+test "check lists the offending bands, and exits with 1" with scenarios {
+  report_text = """
+    Outlet 1 requires weight at least 170 g, color at least 75, blemish at most 2.0%
+    FAILS: unacceptable fruit in 1 of its 2 bands.
+      Sent by rule 3, outlet 1: weight at least 160 g and under 300 g, color at least 75, blemish at most 2.0%
+        weight 160 g to 219 g, color 75 to 100, blemish 0.0% to 2.0%: too light at 160 g to 169 g
+
+    Outlet 2 requires weight at least 120 g, color at least 60, blemish at most 5.0%
+    OK: no unacceptable fruit in its 7 bands.
+
+    """
+
+  with_navels(() => {
+    write_file("buyer", buyer)
+    expect run_command("check navels.tbl buyer")
+      == CommandResult { exit_code: 1, stdout: report_text }
+  })
+}
+
+test "check exits with 0 only if every outlet passes" with scenarios {
+  with_navels(() => {
+    passing = buyer.replace("170 g", "160 g")
+    write_file("buyer", "\u{feff}{passing}")
+    expect run_command("check navels.tbl buyer").exit_code == 0
+    write_file("buyer", passing.replace("at most 5.0%", "under 5.0%"))
+    expect run_command("check navels.tbl buyer").exit_code == 1
+  })
+}
+
+test "requirements that are missing, empty or wrong don't pass" with scenarios {
+  with_navels(() => {
+    expect run_command("check navels.tbl buyer") == refused(2, "buyer: no such file or folder")
+    write_file("buyer", "# to be agreed\n")
+    expect run_command("check navels.tbl buyer") == refused(2, "buyer: it has no requirements")
+    write_file("buyer", "{buyer}outlet 3: size over 5\n")
+    expect run_command("check navels.tbl buyer")
+      == refused(2, "buyer: line 4: expected weight, color or blemish")
+  })
+}
+
+test "check leaves the files that it reads alone" with scenarios {
+  with_navels(() => {
+    write_file("buyer", buyer)
+    _ = run_command("check navels.tbl buyer")
+    expect read_file("buyer") == buyer
+    expect read_file_bytes("navels.tbl") == Legacy.compile(navels)
+  })
+}

@@ -47,3 +47,13 @@ for name, pattern in PATTERNS.items():
     run("compile", "recovered", f"{name}.again")
     with open(f"{name}.again", "rb") as file:
         assert file.read() == pack(cells), name
+
+
+# These limits refuse the ten lightest bands, and a part of the next.
+with open("buyer", "w") as file:
+    file.writelines(f"outlet {outlet}: weight at least 155 g\n" for outlet in range(16))
+
+# A check repeats the recovery, so only the table with the most rules is tried.
+report = run("check", "noise", "buyer", exit_code=1)
+offenses = [line for line in report.splitlines() if "too light" in line]
+assert len(set(offenses)) == len(offenses) == 11 * 32 * 32

@@ -22,3 +22,6 @@ expect_exit 0 "$PROGRAM" rules navels.tbl
 mv out recovered.rules
 expect_exit 0 "$PROGRAM" compile recovered.rules again.tbl
 cmp navels.tbl again.tbl
+
+expect_exit 1 "$PROGRAM" check navels.tbl "$examples/buyer.txt"
+grep -q 'too light at 160 g to 169 g$' out

@@ -1,0 +1,64 @@
+// Words an audit's findings for a packhouse manager, who calls a cell a band.
+import ./audit { Direction, Finding, Offense }
+import ./grid { Grid, block_of }
+import ./measures { Measure, Range }
+import ./rule_file
+import ./rules { Rule, first_matches }
+import ./tables { Table }
+
+pub fn write(table: Table, rules: [Rule], findings: [Finding]) -> Text {
+  matches = first_matches(rules)
+  findings.map(finding => section(table, rules, matches, finding)).join("\n")
+}
+
+// Lists each offending band under the rule that sends it.
+fn section(table: Table, rules: [Rule], matches: Grid<Size?>, finding: Finding) -> Text {
+  requirement = finding.requirement
+  var text = "Outlet {requirement.outlet} requires {requirement.wording}\n{verdict(finding)}\n"
+
+  by_rule = finding.offenses.sorted_by(offense => matches.at(offense.cell) else rules.size)
+  for group in by_rule.chunks_by(offense => matches.at(offense.cell)) {
+    text.add(match matches.at(group[0].cell) {
+      some(at) => "  Sent by rule {at + 1}, {rule_file.rule_line(table, rules[at])}\n"
+      none => "  Matched by no rule\n"
+    })
+
+    for offense in group { text.add("    {offense_line(table, offense)}\n") }
+  }
+
+  text
+}
+
+fn verdict(finding: Finding) -> Text {
+  bands = finding.cell_count.with_noun("band", "bands")
+  if finding.cell_count == 0 { return "OK, but the table sends it no fruit at all." }
+  if finding.offenses.is_empty() { return "OK: no unacceptable fruit in its {bands}." }
+  "FAILS: unacceptable fruit in {finding.offenses.size.with_commas()} of its {bands}."
+}
+
+fn offense_line(table: Table, offense: Offense) -> Text {
+  sent = table.readings(block_of(offense.cell))
+  band = Measure.all.map(measure => "{measure.name} {range_text(measure, sent.get(measure))}")
+  faults = offense.faults.map(fault => {
+    "{complaint(fault.measure, fault.direction)} at {range_text(fault.measure, fault.readings)}"
+  })
+
+  "{band.join(", ")}: {faults.join(", ")}"
+}
+
+table complaint(measure: Measure, direction: Direction) -> Str {
+  :weight  | :too_low  => "too light"
+  :weight  | :too_high => "too heavy"
+  :color   | :too_low  => "too green"
+  :color   | :too_high => "too orange"
+  :blemish | :too_low  => "too clean"
+  :blemish | :too_high => "too blemished"
+}
+
+// Both ends are included. The top of the weight scale isn't a weight that any fruit has.
+fn range_text(measure: Measure, range: Range) -> Text {
+  low = measure.amount(range.low)
+  if range.low == range.high { return low }
+  if measure == :weight and range.high == measure.top { return "{low} or more" }
+  "{low} to {measure.amount(range.high)}"
+}
