@@ -10,6 +10,8 @@ pub data Span { first: Band, last: Band } where first <= last
 
 pub fn Span.only(band: Band) -> Span { Span { first: band, last: band } }
 
+pub fn Span.width(self) -> Size { @last - @first + 1 }
+
 pub fn Span.has(self, band: Int) -> Bool { @first <= band <= @last }
 
 pub fn Span.is_within(self, outer: Span) -> Bool { outer.has(@first) and outer.has(@last) }

@@ -56,6 +56,7 @@ pub fn cells(block: Block) -> List<Cell> {
   claim every cell: Cell { result.has(cell) == contains(block, cell) }
 
   var found = List<Cell>()
+  found.reserve(block.weight.width() * block.color.width() * block.blemish.width())
   for weight in block.weight.first..block.weight.last + 1 {
     invariant every cell: Cell {
       found.has(cell) == (contains(block, cell) and cell.weight < weight)
