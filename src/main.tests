@@ -1,6 +1,7 @@
 // These tests run the real main, and the real C code, on a simulated machine.
 import server/scenarios {
-  CommandResult, check_concurrent, read_file, read_file_bytes, run_command, write_file,
+  CommandResult, check_all_or_nothing, check_concurrent, read_file, read_file_bytes, run_command,
+  write_file,
 }
 import ./samples
 
@@ -45,6 +46,10 @@ test "two compiles at once act as if one ran after the other" with scenarios {
     write_file("other.rules", "{navels}outlet 4: any fruit\n")
     check_concurrent("compile navels.rules out", "compile other.rules out")
   })
+}
+
+test "whatever fails, compile leaves a whole table or none" with scenarios {
+  with_tool(() => check_all_or_nothing("compile navels.rules out", reads: ["rules out"]))
 }
 
 fn with_navels(scene: fn()) {
