@@ -19,3 +19,13 @@
 5. A fruit that's exactly on a limit goes to the same side as in the old lookup.
 6. A damaged table or a requirement that can't be understood is refused, and never passed as fine.
 7. An existing table is never overwritten, since it may be the only copy.
+
+## Other rules that a user would notice
+- Outlets that the requirements don't name aren't checked.
+- A buyer's outlet that gets no fruit passes, and the report points it out.
+- Requirements are refused if they're empty, if no fruit could meet a line, or if a limit lacks its
+  unit, is off the scale or is finer than the grader reads.
+- The outer bands reach the ends of the scales, however unlikely such a fruit is. So a buyer's
+  "under 500 g" fails a band of "300 g or more".
+- A table with bytes after its checksum is refused, since no rules could reproduce it.
+- Rules and requirements are UTF-8, in lower case, and may have CR LF and a byte-order mark.
