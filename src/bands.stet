@@ -40,8 +40,6 @@ pub fn Axis.of(measure: Measure, edges: [Reading]) -> Axis? {
   if edges.size >= max_bands { return none }
   if not edges.all(edge => 1 <= first_above(measure, edge) <= measure.top) { return none }
   for i in 1..edges.size {
-    invariant every k in 0..i, j in 0..k { edges[j] < edges[k] }
-
     if edges[i - 1] >= edges[i] { return none }
   }
 

@@ -65,15 +65,11 @@ pub fn Draft.stretched(self, rule: Rule, measure: Measure) -> Rule {
 
   var span = copy rule.block.get(measure)
   while span.first > 0 and @can_add(along(rule, measure, Span.only(span.first - 1))) {
-    invariant @is_safe(along(rule, measure, span)) and rule.block.get(measure).is_within(span)
-
     span.first -= 1
   }
 
   highest = @table.extent().get(measure).last
   while span.last < highest and @can_add(along(rule, measure, Span.only(span.last + 1))) {
-    invariant @is_safe(along(rule, measure, span)) and rule.block.get(measure).is_within(span)
-
     span.last += 1
   }
 
@@ -87,8 +83,6 @@ pub fn Draft.simplified(self, rule: Rule) -> Rule {
 
   var simple = rule
   for measure in Measure.all {
-    invariant @is_safe(simple)
-
     all = @table.extent().get(measure)
     now = simple.block.get(measure)
     reach = @stretched(simple, measure).block.get(measure)

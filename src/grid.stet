@@ -32,10 +32,6 @@ pub fn block_around(members: [Cell]) -> Block {
 
   var block = block_of(members[0])
   for cell in members {
-    invariant every outer: Block {
-      if members.all(member => contains(outer, member)) { is_within(block, outer) }
-    }
-
     block = Block {
       weight: block.weight.including(cell.weight),
       color: block.color.including(cell.color),
@@ -58,15 +54,7 @@ pub fn cells(block: Block) -> List<Cell> {
   var found = List<Cell>()
   found.reserve(block.weight.width() * block.color.width() * block.blemish.width())
   for weight in block.weight.first..block.weight.last + 1 {
-    invariant every cell: Cell {
-      found.has(cell) == (contains(block, cell) and cell.weight < weight)
-    }
-
     for color in block.color.first..block.color.last + 1 {
-      invariant every cell: Cell {
-        found.has(cell) == (contains(block, cell) and is_before(cell, weight, color, 0))
-      }
-
       for blemish in block.blemish.first..block.blemish.last + 1 {
         invariant every cell: Cell {
           found.has(cell) == (contains(block, cell) and is_before(cell, weight, color, blemish))

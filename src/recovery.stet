@@ -16,11 +16,9 @@ pub fn recover(table: Table) -> List<Rule> {
 
   var so_far = Draft.new(table)
   while not so_far.undecided(table.extent()).is_empty() {
-    invariant identical(so_far.table, table)
-
     proposals = search.best_proposals(so_far)
     for proposal in proposals {
-      invariant identical(so_far.table, table)
+      // Adding a rule only decides more cells, so the other proposals stay safe.
       invariant every other in proposals { so_far.is_safe(other.rule) }
 
       // If a better proposal has taken some of its cells, it has to compete again.

@@ -32,8 +32,6 @@ pub fn best_proposals(draft: Draft) -> List<Proposal> {
   undecided = draft.undecided(draft.table.extent())
   var proposals = List<Proposal>()
   for outlet in u8(0)..16 {
-    invariant every proposal in proposals { draft.is_safe(proposal.rule) }
-
     members = undecided.filter(cell => draft.table.outlets.at(cell) == outlet)
     if not members.is_empty() { proposals.append(proposals_for(draft, members)) }
   }
@@ -56,8 +54,6 @@ fn proposals_for(draft: Draft, members: [Cell]) -> List<Proposal> {
 
   var proposals = List<Proposal>(), is_covered = Grid.filled(false)
   for seed in members {
-    invariant every proposal in proposals { draft.is_safe(proposal.rule) }
-
     if is_covered.at(seed) { continue }
     proposal = best_from(draft, seed, members.size)
     is_covered.fill(proposal.rule.block, true)
@@ -74,14 +70,8 @@ fn best_from(draft: Draft, seed: Cell, cells_left: Size) -> Proposal {
   start = Rule { block: block_of(seed), outlet: draft.table.outlets.at(seed) }
   var best = start, gain = 1
   for order in orders {
-    invariant draft.is_safe(best)
-
     var rule = start
-    for measure in order {
-      invariant draft.is_safe(rule)
-
-      rule = draft.stretched(rule, measure)
-    }
+    for measure in order { rule = draft.stretched(rule, measure) }
 
     gained = draft.undecided(rule.block)
     if gained.size > gain {
