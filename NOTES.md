@@ -29,3 +29,4 @@
   "under 500 g" fails a band of "300 g or more".
 - A table with bytes after its checksum is refused, since no rules could reproduce it.
 - Rules and requirements are UTF-8, in lower case, and may have CR LF and a byte-order mark.
+  Any other break inside a line, such as a lone CR, is refused, since a comment would run on past it.

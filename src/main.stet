@@ -4,6 +4,7 @@ import io
 import system
 import ./audit
 import ./legacy { Legacy }
+import ./line_ends
 import ./recovery
 import ./report
 import ./requirements { Requirement }
@@ -26,6 +27,10 @@ data Recovered { table: Table, rules: List<Rule>, text: Text }
 // Editors on Windows may begin a file with a byte-order mark.
 fn read_text(file: cli.File) -> Text {
   text = io.read_text(file.path()) catch e { fail Failure.bad_input("{e.unquoted()}") }
+  if line_ends.first_stray_break(text) is some(number) {
+    fail Failure.bad_input("{file}: line {number}: lines must end with LF or CR LF")
+  }
+
   text.trim_prefix("\u{feff}")
 }
 

@@ -128,6 +128,19 @@ test "requirements that are missing, empty or wrong don't pass" with scenarios {
   })
 }
 
+test "a comment can't hide the requirement or the rule after a stray line break" with scenarios {
+  with_navels(() => {
+    write_file("in", "outlet 2: color at least 60 # agreed\routlet 1: weight at least 170 g\r")
+    expect run_command("check navels.tbl in")
+      == refused(2, "in: line 1: lines must end with LF or CR LF")
+
+    write_file("in", navels.replace("# juice\n", "# juice\u{2028}"))
+    expect run_command("compile in out")
+      == refused(2, "in: line 6: lines must end with LF or CR LF")
+    expect read_file_bytes("out") is none
+  })
+}
+
 test "check leaves the files that it reads alone" with scenarios {
   with_navels(() => {
     write_file("buyer", buyer)
