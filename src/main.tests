@@ -3,7 +3,7 @@ import server/scenarios {
   CommandResult, check_all_or_nothing, check_concurrent, read_file, read_file_bytes, run_command,
   write_file,
 }
-import ./samples
+import ./samples { sealed }
 
 const navels: Str = embed "../examples/navels.rules"
 
@@ -69,20 +69,48 @@ test "the rules that are printed compile to the same file" with scenarios {
   })
 }
 
-test "a table that's missing or damaged gives no rules" with scenarios {
+// Every table meets this, so only a refusal keeps `check` from exiting with 0.
+const easy_buyer = "outlet 1: color at least 0\n"
+
+test "a table that's missing or damaged gives no rules and no report" with scenarios {
+  command = each("rules t", "check t buyer")
+  whole = samples.eight_cells()
+  damaged: List<(List<u8>, Str)> = [
+    ([], "it isn't a grader table"),
+    (copy navels.bytes, "it isn't a grader table"),
+    (copy Legacy.compile(navels)[..40], "its size doesn't match its bands"),
+    (whole + [0], "its size doesn't match its bands"),
+    (concat([whole[..13], [0x22], whole[14..]]), "its checksum is wrong"),
+    (
+      sealed(concat(["CGT1", [0, 1, 0, 0, 101, 0x12]])),
+      "its edges are out of order, off the scale or too many",
+    ),
+    (sealed(concat(["CGT1", [0, 0, 0, 0x11]])), "it has an outlet after its last cell"),
+  ]
+
   with_tool(() => {
-    expect run_command("rules t") == refused(2, "t: no such file or folder")
-    expect run_command("rules navels.rules") == refused(2, "navels.rules: it isn't a grader table")
-    write_file("t", Legacy.compile(navels)[..40])
-    expect run_command("rules t") == refused(2, "t: its size doesn't match its bands")
+    write_file("buyer", easy_buyer)
+    expect run_command(command) == refused(2, "t: no such file or folder")
+    for (packed, message) in damaged {
+      write_file("t", packed)
+      expect run_command(command) == refused(2, "t: {message}")
+    }
+
+    write_file("t", whole)
+    expect run_command(command).exit_code == 0
   })
 }
 
-test "rules aren't printed if the old compiler makes another table of them" with scenarios {
+test "nothing is printed unless the old compiler makes the same table of the rules" with scenarios {
+  command = each("rules navels.tbl", "check navels.tbl buyer")
   with_navels(() => {
+    write_file("buyer", easy_buyer)
     Legacy.compile.answer_next(samples.eight_cells())
-    expect run_command("rules navels.tbl")
-      == refused(4, "the recovered rules compile to a different table")
+    expect run_command(command) == refused(4, "the recovered rules compile to a different table")
+
+    Legacy.compile.answer_next(legacy.BadRules { line: 6, message: "expected a number" })
+    expect run_command(command)
+      == refused(4, "the old compiler refused the recovered rules: line 6: expected a number")
   })
 }
 
@@ -125,6 +153,10 @@ test "requirements that are missing, empty or wrong don't pass" with scenarios {
     write_file("buyer", "{buyer}outlet 3: size over 5\n")
     expect run_command("check navels.tbl buyer")
       == refused(2, "buyer: line 4: expected weight, color or blemish")
+    write_file("buyer", concat([easy_buyer, [0xff]]))
+    expect run_command("check navels.tbl buyer") == refused(2, "buyer: it isn't UTF-8 text")
+    expect run_command("check navels.tbl")
+      == refused(2, "too few arguments for TABLE REQUIREMENTS: expected 2 (see --help)")
   })
 }
 
