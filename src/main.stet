@@ -56,6 +56,8 @@ fn recover_file(file: cli.File) -> Recovered {
 }
 
 fn print(text: Str) {
+  claim if succeeds { io.printed() == text.bytes }
+
   io.write_stdout(text) catch e { fail Failure.write_failed("the output is incomplete: {e}") }
 }
 
@@ -105,6 +107,10 @@ fn report_error(exit_code: u8, message: Str) -> u8 {
 fn main() -> u8 {
   // The only way to write a file is one that can't replace another.
   claim never uses files except [io.read, io.read_text, io.save_new]
+
+  // Output that was cut short never passes for the whole.
+  claim if io.write_stdout failed { result == 3 }
+  claim if io.save_new failed { result == 3 }
 
   command = cli.read<Command>("outlets") catch e { return cli.report(e) }
   run(command) catch failure {

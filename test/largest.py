@@ -57,3 +57,12 @@ with open("buyer", "w") as file:
 report = run("check", "noise", "buyer", exit_code=1)
 offenses = [line for line in report.splitlines() if "too light" in line]
 assert len(set(offenses)) == len(offenses) == 11 * 32 * 32
+
+# These rules are far more than a pipe holds, so a reader that leaves early cuts them short.
+with subprocess.Popen(
+    [os.environ["PROGRAM"], "rules", "checkers"], stdout=subprocess.PIPE, stderr=subprocess.PIPE
+) as cut_short:
+    assert cut_short.stdout.readline().startswith(b"weight edges: ")
+    cut_short.stdout.close()
+    assert cut_short.stderr.read().startswith(b"outlets: the output is incomplete: ")
+    assert cut_short.wait() == 3

@@ -25,3 +25,12 @@ cmp navels.tbl again.tbl
 
 expect_exit 1 "$PROGRAM" check navels.tbl "$examples/buyer.txt"
 grep -q 'too light at 160 g to 169 g$' out
+
+# Output that's lost is an error, whatever the verdict would have been.
+without_output() { "$@" >&-; }
+echo 'outlet 1: color at least 75' > easy.txt
+cp "$examples/buyer.txt" strict.txt
+for command in 'rules navels.tbl' 'check navels.tbl easy.txt' 'check navels.tbl strict.txt'; do
+  expect_exit 3 without_output "$PROGRAM" $command
+  grep -q '^outlets: the output is incomplete: ' err
+done
