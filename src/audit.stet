@@ -1,6 +1,6 @@
 // Compares a table with a buyer's requirement.
 import ./grid { Cell, block_of }
-import ./measures { Fruit, Limits, Measure, Range, meets, whole_scales }
+import ./measures { Fruit, Limits, Measure, Range, Reading, meets, whole_scales }
 import ./requirements { Requirement }
 import ./tables { Table }
 
@@ -21,6 +21,33 @@ pub spec fn is_missorted(table: Table, requirement: Requirement, fruit: Fruit) -
     and not meets(fruit, requirement.limits)
 }
 
+// Whether an offense gives every reading in its cell that the buyer refuses, and no other, each
+// with its own measure and direction.
+pub spec fn has_exact_faults(table: Table, wanted: Limits, offense: Offense) -> Bool {
+  grid.contains(table.extent(), offense.cell)
+    and are_faults_of(offense.faults, table.readings(block_of(offense.cell)), wanted)
+}
+
+spec fn are_faults_of(faults: [Fault], sent: Limits, wanted: Limits) -> Bool {
+  every measure: Measure, direction: Direction, reading: Reading {
+    blames(faults, measure, direction, reading)
+      == (sent.get(measure).has(reading) and is_past(wanted.get(measure), direction, reading))
+  }
+}
+
+spec fn blames(faults: [Fault], measure: Measure, direction: Direction, reading: Reading) -> Bool {
+  any fault in faults {
+    fault.measure == measure and fault.direction == direction and fault.readings.has(reading)
+  }
+}
+
+spec fn is_past(wanted: Range, direction: Direction, reading: Reading) -> Bool {
+  match direction {
+    :too_low => reading < wanted.low
+    :too_high => reading > wanted.high
+  }
+}
+
 pub fn examine(table: Table, requirement: Requirement) -> Finding {
   claim result.requirement == requirement
   claim every fruit: Fruit {
@@ -30,6 +57,7 @@ pub fn examine(table: Table, requirement: Requirement) -> Finding {
   }
 
   claim every offense in result.offenses { holds_missorted(table, requirement, offense.cell) }
+  claim every offense in result.offenses { has_exact_faults(table, requirement.limits, offense) }
 
   feeding = grid.cells(table.extent()).filter(cell => table.outlets.at(cell) == requirement.outlet)
   offenses = feeding.filter_map(cell => offense_at(table, requirement, cell))
@@ -46,6 +74,7 @@ fn offense_at(table: Table, requirement: Requirement, cell: Cell) -> Offense? {
   require grid.contains(table.extent(), cell), table.outlets.at(cell) == requirement.outlet
   claim (result is not none) == holds_missorted(table, requirement, cell)
   claim if result is some(offense) { offense.cell == cell }
+  claim if result is some(offense) { has_exact_faults(table, requirement.limits, offense) }
 
   sent = table.readings(block_of(cell))
   faults = faults_of(sent, requirement.limits)
@@ -67,6 +96,8 @@ fn offense_at(table: Table, requirement: Requirement, cell: Cell) -> Offense? {
 }
 
 fn faults_of(sent: Limits, wanted: Limits) -> List<Fault> {
+  claim are_faults_of(result, sent, wanted)
+
   faults_in(:weight, sent.weight, wanted.weight)
     + faults_in(:color, sent.color, wanted.color)
     + faults_in(:blemish, sent.blemish, wanted.blemish)

@@ -34,6 +34,20 @@ test "the end of the belt can be checked, though no rule sends fruit there" {
     """
 }
 
+test "a band can have all six faults" {
+  limits = "weight over 1 g and under 9 g, color over 2 and under 8, blemish over 3% and under 7%"
+  report = report_on("outlet 1: weight under 120 g, color under 70", "outlet 1: {limits}")
+  faults = report.lines()[3].cut_text(": ").1 else panic("a band's line has a colon")
+  expect faults.split_text(", ").list() == [
+    "too light at 0 g to 1 g",
+    "too heavy at 9 g to 119 g",
+    "too green at 0 to 2",
+    "too orange at 8 to 69",
+    "too clean at 0.0% to 3.0%",
+    "too blemished at 7.0% to 100.0%",
+  ]
+}
+
 test "an outlet that gets no fruit is pointed out" {
   expect report_on("outlet 1: any fruit", "outlet 2: color over 5")
     == "Outlet 2 requires color over 5\nOK, but the table sends it no fruit at all.\n"
