@@ -21,6 +21,11 @@ pub spec fn is_missorted(table: Table, requirement: Requirement, fruit: Fruit) -
     and not meets(fruit, requirement.limits)
 }
 
+// Whether no fruit that the buyer would refuse can reach any of their outlets.
+pub spec fn meets_all(table: Table, wanted: [Requirement]) -> Bool {
+  every requirement in wanted, fruit: Fruit { not is_missorted(table, requirement, fruit) }
+}
+
 // Whether an offense gives every reading in its cell that the buyer refuses, and no other, each
 // with its own measure and direction.
 pub spec fn has_exact_faults(table: Table, wanted: Limits, offense: Offense) -> Bool {

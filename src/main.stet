@@ -26,6 +26,12 @@ data Recovered { table: Table, rules: List<Rule>, text: Text }
 
 // Editors on Windows may begin a file with a byte-order mark.
 fn read_text(file: cli.File) -> Text {
+  claim if succeeds {
+    any io.read_text(path) returned contents {
+      path == file.path() and result == contents.trim_prefix("\u{feff}")
+    }
+  }
+
   text = io.read_text(file.path()) catch e { fail Failure.bad_input("{e.unquoted()}") }
   if line_ends.first_stray_break(text) is some(number) {
     fail Failure.bad_input("{file}: line {number}: lines must end with LF or CR LF")
@@ -37,6 +43,12 @@ fn read_text(file: cli.File) -> Text {
 // Reads a table and recovers its rules. The old compiler has the last word on whether they're
 // right.
 fn recover_file(file: cli.File) -> Recovered {
+  claim if succeeds {
+    any io.read(path) returned contents {
+      path == file.path() and result.table == tables.read(contents)
+    }
+  }
+
   packed = io.read(file.path()) catch e { fail Failure.bad_input("{e.unquoted()}") }
   table = tables.read(packed) catch damage { fail Failure.bad_input("{file}: {damage.message}") }
   found = recovery.recover(table)
@@ -62,6 +74,11 @@ fn print(text: Str) {
 }
 
 fn read_requirements(file: cli.File) -> List<Requirement> {
+  claim if succeeds {
+    result.size > 0
+      and any read_text(from) returned text { from == file and result == requirements.parse(text) }
+  }
+
   parsed = requirements.parse(read_text(file)) catch requirements.BadLine(e) {
     fail Failure.bad_input("{file}: line {e.number}: {e.mistake.message}")
   }
@@ -71,8 +88,19 @@ fn read_requirements(file: cli.File) -> List<Requirement> {
   parsed
 }
 
+// Whether both files were read, and `passes` says if that table meets all of those requirements.
+spec fn is_verdict(passes: Bool, table_file: cli.File, requirements_file: cli.File) -> Bool {
+  any recover_file(one) returned recovered {
+    one == table_file and any read_requirements(other) returned wanted {
+      other == requirements_file and passes == audit.meets_all(recovered.table, wanted)
+    }
+  }
+}
+
 // Returns whether the table meets all the requirements.
 fn check(table_file: cli.File, requirements_file: cli.File) -> Bool {
+  claim if succeeds { is_verdict(result, table_file, requirements_file) }
+
   wanted = read_requirements(requirements_file)
   recovered = recover_file(table_file)
   findings = wanted.map(requirement => audit.examine(recovered.table, requirement))
@@ -89,6 +117,10 @@ fn compile(rules_file: cli.File, table_file: cli.File) {
 }
 
 fn run(command: Command) -> u8 {
+  claim if succeeds and command is :check(table_file, requirements_file) {
+    result <= 1 and is_verdict(result == 0, table_file, requirements_file)
+  }
+
   match command {
     :rules(table_file) => print(recover_file(table_file).text)
     :check(table_file, requirements_file) => if not check(table_file, requirements_file) {
@@ -107,6 +139,17 @@ fn report_error(exit_code: u8, message: Str) -> u8 {
 fn main() -> u8 {
   // The only way to write a file is one that can't replace another.
   claim never uses files except [io.read, io.read_text, io.save_new]
+
+  // `check` exits with 0 or 1 only as its verdict on every one of the buyer's outlets.
+  claim after cli.read<Command> returned command {
+    if command is :check(table_file, requirements_file) and result <= 1 {
+      is_verdict(result == 0, table_file, requirements_file)
+    }
+  }
+
+  // An input that's refused never passes.
+  claim if io.read failed or io.read_text failed { result == 2 }
+  claim if tables.read failed or requirements.parse failed { result == 2 }
 
   // Output that was cut short never passes for the whole.
   claim if io.write_stdout failed { result == 3 }

@@ -145,6 +145,26 @@ test "check exits with 0 only if every outlet passes" with scenarios {
   })
 }
 
+test "one failing outlet gives exit code 1, wherever it comes among all sixteen" with scenarios {
+  failing = each(0..16)
+  edges = List.filled_by(15, at => "{at + 1}").join(", ")
+  var rule_text = "weight edges: none\ncolor edges: {edges}\nblemish edges: none\n", wanted = ""
+  for outlet in reverse 1..16 { rule_text.add("outlet {outlet}: color at least {outlet}\n") }
+  for outlet in 0..16 {
+    wanted.add(
+      "outlet {outlet}: color {if outlet == failing { "over" } else { "at least" }} {outlet}\n"
+    )
+  }
+
+  with_tool(() => {
+    write_file("t", Legacy.compile(rule_text))
+    write_file("buyer", wanted)
+    checked = run_command("check t buyer")
+    expect checked.exit_code == 1
+    expect checked.stdout.count("\nFAILS: ") == 1 and checked.stdout.count("\nOK: ") == 15
+  })
+}
+
 test "requirements that are missing, empty or wrong don't pass" with scenarios {
   with_navels(() => {
     expect run_command("check navels.tbl buyer") == refused(2, "buyer: no such file or folder")
