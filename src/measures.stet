@@ -59,9 +59,28 @@ pub fn Measure.amount(self, reading: Reading) -> Text {
   }
 }
 
+// The reading that an amount stands for, if it has its unit and is on the scale.
+pub spec fn Measure.reading_in(self, text: Str) -> Int? {
+  number = try match self {
+    :weight => (try text.strip_suffix("g")).trim().parse_digits(10)
+    :color => text.parse_digits(10)
+    :blemish => tenths_in((try text.strip_suffix("%")).trim())
+  }
+
+  if number <= @top { number } else { none }
+}
+
+spec fn tenths_in(text: Str) -> Int? {
+  (whole, places) = text.cut('.')
+  units = try whole.parse_digits(10)
+  tenth = places else return units * 10
+  if tenth.size == 1 { units * 10 + (try tenth.parse_digits(10)) } else { none }
+}
+
 // Reads what `amount` writes. The unit is required, so that 0.5 can't be taken for 50%.
 pub fn Measure.parse_amount(self, text: Str) -> Reading? {
   claim if result is some(reading) { reading <= @top }
+  claim result == @reading_in(text)
 
   number = try match self {
     :weight => (try text.strip_suffix("g")).trim().parse_digits(10)
