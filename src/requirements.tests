@@ -1,3 +1,7 @@
+import ./buyers { random_buyer, tops }
+import ./measures { ByMeasure }
+import ./samples { readings_near }
+
 test "a line gives an outlet's limits, and other measures are free" {
   text =
     "# Export\r\n\r\noutlet 12:  blemish at most 1.5%, weight over 150 g and under 300 g # net\r\n"
@@ -45,4 +49,27 @@ test "damaged text is read or refused, without a panic" (position: u8, inserted:
   line = "outlet 1: weight at least 150 g and under 300 g, blemish at most 1.5%"
   at = Int(position) % line.size
   _ = parse("{line[..at]}{inserted}{line[at + 1..]}") catch BadLine(_) { [] }
+}
+
+const marks = ByMeasure<List<Reading>> { weight: [120, 300], color: [40, 75], blemish: [20, 100] }
+
+test "drawn text is accepted, and allows just the readings that all its limits do" (seed: u32) {
+  buyer = random_buyer(seed, marks)
+  parsed = parse(buyer.text)
+  expect parsed.size == buyer.lines.size
+  for at, line in buyer.lines {
+    expect parsed[at].outlet == line.outlet and parsed[at].wording == line.wording
+    for measure in Measure.all {
+      for reading in readings_near(line.amounts(measure), tops.get(measure)) {
+        expect parsed[at].limits.get(measure).has(reading) == line.allows(measure, reading)
+      }
+    }
+  }
+}
+
+test "the last limit of a long line counts, and a mistake there is refused" {
+  (filler, last) = each((", color over 1", ", color"), (" and over 1", " and"))
+  line = "outlet 1: color over 1{filler.repeat(each(3, 4, 1000))}{last}"
+  expect parse("{line} under 50")[0].limits.color == Range { low: 2, high: 49 }
+  expect parse("{line} below 50") fails BadLine { number: 1, mistake: :bad_bound }
 }
