@@ -3,7 +3,9 @@ import server/scenarios {
   CommandResult, check_all_or_nothing, check_concurrent, read_file, read_file_bytes, run_command,
   write_file,
 }
-import ./samples { sealed }
+import ./buyers { random_buyer }
+import ./plain_report { edges_in, expected_report }
+import ./samples { random_rules, random_table, sealed }
 
 const navels: Str = embed "../examples/navels.rules"
 
@@ -200,4 +202,35 @@ test "check leaves the files that it reads alone" with scenarios {
     expect read_file("buyer") == buyer
     expect read_file_bytes("navels.tbl") == Legacy.compile(navels)
   })
+}
+
+// Runs `check` for several drawn buyers, and compares its whole output with the model's.
+fn check_against_model(packed: [u8], buyer_seed: u32) {
+  with_tool(() => {
+    write_file("t", packed)
+    rule_text = run_command("rules t").stdout
+    expect Legacy.compile(rule_text) == packed
+
+    for offset in u32(0)..3 {
+      drawn = random_buyer(buyer_seed +% offset, edges_in(packed))
+      expected = expected_report(packed, rule_text, drawn)
+      write_file("buyer", drawn.text)
+      expect run_command("check t buyer") == CommandResult {
+        exit_code: if expected.has_offenses { 1 } else { 0 },
+        stdout: expected.text,
+      }
+    }
+  })
+}
+
+test "check agrees with the old lookup, on random cells" (seed: u32, buyer_seed: u32)
+    with scenarios {
+  check_against_model(random_table(seed), buyer_seed)
+}
+
+test "check agrees with the old lookup, on overlapping rules" (seed: u32, buyer_seed: u32)
+    with scenarios {
+  shape = tables.read(random_table(seed, most_edges: 8))
+  written = rule_file.write(shape, random_rules(seed, shape.extent(), 8))
+  check_against_model(Legacy.compile(written), buyer_seed)
 }
