@@ -45,7 +45,21 @@ fn read_text(file: cli.File) -> Text {
 fn recover_file(file: cli.File) -> Recovered {
   claim if succeeds {
     any io.read(path) returned contents {
-      path == file.path() and result.table == tables.read(contents)
+      path == file.path()
+        and result.table == tables.read(contents)
+        and any Legacy.compile(source) returned again {
+          source == result.text and again == contents
+        }
+    }
+  }
+
+  claim if succeeds {
+    any recovery.recover(table) returned found { table == result.table and found == result.rules }
+  }
+
+  claim if succeeds {
+    any rule_file.write(table, found) returned text {
+      result == Recovered { table, rules: found, text }
     }
   }
 
@@ -97,9 +111,30 @@ spec fn is_verdict(passes: Bool, table_file: cli.File, requirements_file: cli.Fi
   }
 }
 
+// Whether the whole output is a report of every requirement's audit.
+spec fn has_printed_report(table_file: cli.File, requirements_file: cli.File) -> Bool {
+  any recover_file(one) returned recovered {
+    one == table_file and any read_requirements(other) returned wanted {
+      other == requirements_file and any report.write(table, rules, findings) returned text {
+        table == recovered.table
+          and rules == recovered.rules
+          and findings == wanted.map(requirement => audit.examine(table, requirement))
+          and io.printed() == text.bytes
+      }
+    }
+  }
+}
+
+spec fn has_printed_rules(table_file: cli.File) -> Bool {
+  any recover_file(file) returned recovered {
+    file == table_file and io.printed() == recovered.text.bytes
+  }
+}
+
 // Returns whether the table meets all the requirements.
 fn check(table_file: cli.File, requirements_file: cli.File) -> Bool {
   claim if succeeds { is_verdict(result, table_file, requirements_file) }
+  claim if succeeds { has_printed_report(table_file, requirements_file) }
 
   wanted = read_requirements(requirements_file)
   recovered = recover_file(table_file)
@@ -116,10 +151,20 @@ fn compile(rules_file: cli.File, table_file: cli.File) {
   io.save_new(table_file.path(), packed) catch e { fail Failure.write_failed("{e.unquoted()}") }
 }
 
-fn run(command: Command) -> u8 {
-  claim if succeeds and command is :check(table_file, requirements_file) {
-    result <= 1 and is_verdict(result == 0, table_file, requirements_file)
+// What an exit code of 0 or 1 promises.
+spec fn is_done(command: Command, exit_code: Int) -> Bool {
+  match command {
+    :rules(table_file) => exit_code == 0 and has_printed_rules(table_file)
+    :check(table_file, requirements_file) => exit_code <= 1
+      and is_verdict(exit_code == 0, table_file, requirements_file)
+      and has_printed_report(table_file, requirements_file)
+    :compile(_, _) => exit_code == 0 and io.save_new returned _
   }
+}
+
+fn run(command: Command) -> u8 {
+  claim if succeeds { is_done(command, result) }
+  claim if tables.read failed or requirements.parse failed { fails Failure.bad_input(_) }
 
   match command {
     :rules(table_file) => print(recover_file(table_file).text)
@@ -140,11 +185,8 @@ fn main() -> u8 {
   // The only way to write a file is one that can't replace another.
   claim never uses files except [io.read, io.read_text, io.save_new]
 
-  // `check` exits with 0 or 1 only as its verdict on every one of the buyer's outlets.
   claim after cli.read<Command> returned command {
-    if command is :check(table_file, requirements_file) and result <= 1 {
-      is_verdict(result == 0, table_file, requirements_file)
-    }
+    if result <= 1 { is_done(command, result) }
   }
 
   // An input that's refused never passes.
