@@ -1,6 +1,6 @@
 // Words an audit's findings for a packhouse manager, who calls a cell a band.
 import ./audit { Direction, Finding, Offense }
-import ./grid { Grid, block_of }
+import ./grid { Cell, Grid, block_of, contains }
 import ./measures { Measure, Range }
 import ./rule_file
 import ./rules { Rule, first_matches }
@@ -11,22 +11,48 @@ pub fn write(table: Table, rules: [Rule], findings: [Finding]) -> Text {
   findings.map(finding => section(table, rules, matches, finding)).join("\n")
 }
 
+// The offending bands that one rule sends, or that no rule matches.
+data Group { rule_at: Size?, offenses: List<Offense> }
+
 // Lists each offending band under the rule that sends it.
 fn section(table: Table, rules: [Rule], matches: Grid<Size?>, finding: Finding) -> Text {
+  proved require are_first_matches(matches, rules)
+
   requirement = finding.requirement
   var text = "Outlet {requirement.outlet} requires {requirement.wording}\n{verdict(finding)}\n"
 
-  by_rule = finding.offenses.sorted_by(offense => matches.at(offense.cell) else rules.size)
-  for group in by_rule.chunks_by(offense => matches.at(offense.cell)) {
-    text.add(match matches.at(group[0].cell) {
+  for group in by_rule(rules, matches, finding.offenses) {
+    text.add(match group.rule_at {
       some(at) => "  Sent by rule {at + 1}, {rule_file.rule_line(table, rules[at])}\n"
       none => "  Matched by no rule\n"
     })
 
-    for offense in group { text.add("    {offense_line(table, offense)}\n") }
+    for offense in group.offenses { text.add("    {offense_line(table, offense)}\n") }
   }
 
   text
+}
+
+spec fn are_first_matches(matches: Grid<Size?>, rules: [Rule]) -> Bool {
+  every cell: Cell {
+    matches.at(cell) == rules.find_where(rule => contains(rule.block, cell))
+  }
+}
+
+fn by_rule(rules: [Rule], matches: Grid<Size?>, offenses: [Offense]) -> List<Group> {
+  proved require are_first_matches(matches, rules)
+  claim is_permutation(result.flat_map(group => group.offenses), offenses)
+  claim every group in result, offense in group.offenses {
+    group.rule_at == rules.find_where(rule => contains(rule.block, offense.cell))
+  }
+
+  sorted = offenses.sorted_by(offense => matches.at(offense.cell) else rules.size)
+  runs = sorted.chunks_by(offense => matches.at(offense.cell))
+  groups = runs.map(run => Group { rule_at: matches.at(run[0].cell), offenses: run })
+
+  prove runs.flat_map(run => run) == sorted
+  prove groups.flat_map(group => group.offenses) == runs.flat_map(run => run)
+  groups
 }
 
 fn verdict(finding: Finding) -> Text {
