@@ -58,6 +58,20 @@ report = run("check", "noise", "buyer", exit_code=1)
 offenses = [line for line in report.splitlines() if "too light" in line]
 assert len(set(offenses)) == len(offenses) == 11 * 32 * 32
 
+# The longest report: one rule sends every band, and every band offends.
+with open("uniform", "wb") as file:
+    file.write(pack([1] * 32**3))
+with open("buyer", "w") as file:
+    file.write("outlet 1: color under 1\n")
+
+_, verdict, heading, *offenses = run("check", "uniform", "buyer", exit_code=1).splitlines()
+assert verdict == "FAILS: unacceptable fruit in 32,768 of its 32,768 bands."
+assert heading == "  Sent by rule 1, outlet 1: any fruit"
+assert len(set(offenses)) == len(offenses) == 32**3
+assert offenses[-1] == (
+    "    weight 360 g or more, color 93 to 100, blemish 15.1% to 100.0%: too orange at 93 to 100"
+)
+
 # These rules are far more than a pipe holds, so a reader that leaves early cuts them short.
 with subprocess.Popen(
     [os.environ["PROGRAM"], "rules", "checkers"], stdout=subprocess.PIPE, stderr=subprocess.PIPE
