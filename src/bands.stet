@@ -36,6 +36,9 @@ fn first_above(measure: Measure, edge: Reading) -> Int {
 // Returns none if there are too many edges, or they would leave a band empty.
 pub fn Axis.of(measure: Measure, edges: [Reading]) -> Axis? {
   claim if result is some(axis) { axis.measure == measure and axis.edges == edges }
+  claim every axis: Axis {
+    if axis.measure == measure and axis.edges == edges { result is not none }
+  }
 
   if edges.size >= max_bands { return none }
   if not edges.all(edge => 1 <= first_above(measure, edge) <= measure.top) { return none }

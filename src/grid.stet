@@ -47,15 +47,32 @@ pub fn with_span(take block: Block, measure: Measure, span: Span) -> Block {
   block
 }
 
+pub spec fn cell_count(block: Block) -> Int {
+  block.weight.width() * block.color.width() * block.blemish.width()
+}
+
+// How many of a block's cells come before this one. Blemish changes fastest, and weight slowest.
+pub spec fn position(block: Block, weight: Int, color: Int, blemish: Int) -> Int {
+  row = (weight - block.weight.first) * block.color.width() + (color - block.color.first)
+  row * block.blemish.width() + (blemish - block.blemish.first)
+}
+
 // Lists the cells in the order that a table packs them.
 pub fn cells(block: Block) -> List<Cell> {
   claim every cell: Cell { result.has(cell) == contains(block, cell) }
+  claim result.size == cell_count(block)
+  claim every at, cell in result { at == position(block, cell.weight, cell.color, cell.blemish) }
 
   var found = List<Cell>()
   found.reserve(block.weight.width() * block.color.width() * block.blemish.width())
   for weight in block.weight.first..block.weight.last + 1 {
+    invariant found.size == position(block, weight, block.color.first, block.blemish.first)
+
     for color in block.color.first..block.color.last + 1 {
+      invariant found.size == position(block, weight, color, block.blemish.first)
+
       for blemish in block.blemish.first..block.blemish.last + 1 {
+        invariant found.size == position(block, weight, color, blemish)
         invariant every cell: Cell {
           found.has(cell) == (contains(block, cell) and is_before(cell, weight, color, blemish))
         }

@@ -56,7 +56,64 @@ pub table Damage | message: Str {
   bad_padding    | "it has an outlet after its last cell"
 }
 
+// The layout in legacy/outlet_table.h, which leaves no byte free.
+pub spec fn is_packing_of(packed: [u8], table: Table) -> Bool {
+  packed.size == 4 + body_size(table) + 4
+    and packed.starts_with("CGT1")
+    and starts_with_body(packed[4..], table)
+    and packed.be32(packed.size - 4) == crc.crc32(0, packed[..packed.size - 4])
+}
+
+spec fn body_size(table: Table) -> Int {
+  claim result > 0
+
+  edge_count =
+    table.axes.weight.edges.size + table.axes.color.edges.size + table.axes.blemish.edges.size
+  3 + 2 * edge_count + (grid.cell_count(table.extent()) + 1) / 2
+}
+
+spec fn starts_with_body(body: [u8], table: Table) -> Bool {
+  ByMeasure { weight, color, blemish } = table.axes
+  color_at = 3 + 2 * weight.edges.size
+  blemish_at = color_at + 2 * color.edges.size
+  outlets_at = blemish_at + 2 * blemish.edges.size
+
+  body.size >= body_size(table)
+    and body[0] == weight.edges.size
+    and body[1] == color.edges.size
+    and body[2] == blemish.edges.size
+    and starts_with_edges(body[3..], weight.edges)
+    and starts_with_edges(body[color_at..], color.edges)
+    and starts_with_edges(body[blemish_at..], blemish.edges)
+    and are_outlets_of(body[outlets_at..body_size(table)], table.extent(), table.outlets)
+}
+
+spec fn starts_with_edges(bytes: [u8], edges: [Reading]) -> Bool {
+  bytes.size >= 2 * edges.size
+    and every at, edge in edges { edge == 256 * bytes[2 * at] + bytes[2 * at + 1] }
+}
+
+spec fn are_outlets_of(pairs: [u8], extent: Block, outlets: Grid<Outlet>) -> Bool {
+  four_bits(pairs, grid.cell_count(extent)) == 0 and every cell: Cell {
+    if contains(extent, cell) {
+      outlets.at(cell)
+        == four_bits(pairs, grid.position(extent, cell.weight, cell.color, cell.blemish))
+    }
+  }
+}
+
+// A byte's high half comes first. Past the end, this is 0.
+spec fn four_bits(pairs: [u8], at: Int) -> Int {
+  pair = pairs.get(at / 2) else 0
+  if at % 2 == 0 { pair / 16 } else { pair % 16 }
+}
+
 pub fn read(packed: [u8]) -> Table {
+  claim if succeeds { is_packing_of(packed, result) }
+  claim every table: Table {
+    if is_packing_of(packed, table) { succeeds }
+  }
+
   var reader = cursor.new(packed.strip_prefix("CGT1") else fail Damage.not_a_table)
   table = read_body(edit reader) catch cursor.Error(_) { fail Damage.wrong_size }
 
@@ -66,22 +123,58 @@ pub fn read(packed: [u8]) -> Table {
 }
 
 fn read_body(edit reader: cursor.Cursor) -> Table {
+  claim if succeeds {
+    starts_with_body(old reader.rest, result)
+      and reader.rest == (old reader.rest)[body_size(result)..]
+  }
+
+  claim every table: Table {
+    if starts_with_body(old reader.rest, table) { succeeds }
+  }
+
   edge_counts = reader.bytes(3)
   weight = read_axis(edit reader, :weight, edge_counts[0])
   color = read_axis(edit reader, :color, edge_counts[1])
   blemish = read_axis(edit reader, :blemish, edge_counts[2])
   axes: Axes = ByMeasure { weight, color, blemish }
+  outlets = read_outlets(edit reader, extent_of(axes))
+  Table { axes, outlets }
+}
 
-  cells = grid.cells(extent_of(axes))
+fn read_outlets(edit reader: cursor.Cursor, extent: Block) -> Grid<Outlet> {
+  spec before = old reader.rest
+  spec size = (grid.cell_count(extent) + 1) / 2
+  claim succeeds
+    == (size <= before.size and four_bits(before[..size], grid.cell_count(extent)) == 0)
+  claim if succeeds {
+    are_outlets_of(before[..size], extent, result) and reader.rest == before[size..]
+  }
+
+  cells = grid.cells(extent)
   pairs = reader.bytes(cells.size.ceil_div(2))
   if cells.size % 2 == 1 and half_byte(pairs, cells.size) != 0 { fail Damage.bad_padding }
 
   var outlets = Grid<Outlet>.filled(0)
   for at, cell in cells { outlets.at(cell) = half_byte(pairs, at) }
-  Table { axes, outlets }
+  outlets
 }
 
 fn read_axis(edit reader: cursor.Cursor, measure: Measure, edge_count: u8) -> Axis {
+  claim if succeeds {
+    result.measure == measure
+      and result.edges.size == edge_count
+      and starts_with_edges(old reader.rest, result.edges)
+      and reader.rest == (old reader.rest)[2 * edge_count..]
+  }
+
+  claim every axis: Axis {
+    if axis.measure == measure
+        and axis.edges.size == edge_count
+        and starts_with_edges(old reader.rest, axis.edges) {
+      succeeds
+    }
+  }
+
   var edges = List<Reading>()
   for _ in 0..edge_count { edges.push(reader.be16()) }
   Axis.of(measure, edges) else fail Damage.bad_edges
