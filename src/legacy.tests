@@ -1,5 +1,7 @@
 // These tests call the real C code.
-import ./samples { eight_cells, sealed }
+import ./buyers { random_buyer, tops }
+import ./measures { ByMeasure, Measure }
+import ./samples { eight_cells, fruit_near, old_outlets, sealed }
 
 fn outlet(packed: [u8], weight: u16, color: u16, blemish: u16) -> u8? {
   outlets = try Legacy.lookup(packed, [Readings { weight, color, blemish }])
@@ -96,4 +98,46 @@ test "edges must come first, rise and fit the table" {
   most = List.filled_by(31, at => "{at + 1}").join(", ")
   expect opens(Legacy.compile(edges.replace("70", most)))
   expect Legacy.compile(edges.replace("70", "{most}, 32")) fails BadRules { line: 2, .. }
+}
+
+// Returns the lowest reading above each of a line's limits on this measure, in order.
+fn cuts(line: buyers.Line, measure: Measure) -> List<Int> {
+  limits = line.limits.filter(limit => limit.measure == measure)
+  all = limits.map(limit => limit.amount + if limit.comparison is :over | :at_most { 1 } else { 0 })
+  Set.of(all).keys().sorted()
+}
+
+fn edges_for(line: buyers.Line, measure: Measure) -> Text {
+  inner = cuts(line, measure).filter(cut => 1 <= cut <= tops.get(measure))
+  amounts = inner.map(cut => measure.amount(if measure == :blemish { cut - 1 } else { cut }))
+  "{measure.name} edges: {if amounts.is_empty() { "none" } else { amounts.join(", ") }}\n"
+}
+
+test "a drawn rule takes just the fruit that meets all its limits" (seed: u32) {
+  for line in random_buyer(seed, ByMeasure {
+    weight: [90, 120, 300],
+    color: [40, 60, 75],
+    blemish: [20, 50, 100],
+  }).lines {
+    edge_lines = Measure.all.map(measure => edges_for(line, measure)).join("")
+    text = "{edge_lines}outlet 1: {line.wording}"
+
+    // A limit such as "at least 0" has a band on only one side.
+    if Measure.all.any(
+      measure => cuts(line, measure).any(cut => cut == 0 or cut > tops.get(measure))
+    ) {
+      expect Legacy.compile(text) fails BadRules {
+        line: 4,
+        message: "the limit isn't between two bands",
+      }
+
+      continue
+    }
+
+    all = fruit_near(line.amounts(:weight), line.amounts(:color), line.amounts(:blemish))
+    for at, sent_to in old_outlets(Legacy.compile(text), all) {
+      expect (sent_to == 1)
+        == Measure.all.all(measure => line.allows(measure, all[at].get(measure)))
+    }
+  }
 }

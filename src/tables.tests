@@ -16,6 +16,20 @@ test "fruit on and beside every edge goes where the old lookup sends it" (seed: 
   expect all.map(fruit => table.outlet_for(fruit)) == old_outlets(packed, all)
 }
 
+test "with 32 bands, every reading on a scale goes where the old lookup sends it" {
+  (measure, step) = each((Measure.weight, 2100), (Measure.color, 3), (Measure.blemish, 32))
+  var body = concat(["CGT1", [0, 0, 0]])
+  body[4 + Int(measure)] = 31
+  for edge in 1..=31 { body.put_be16(u16(edge * step)) }
+  for _ in 0..2 { body.put_be64(0x0123_4567_89ab_cdef) }
+
+  packed = sealed(body)
+  table = read(packed)
+  var all = List.filled(measure.top + 1, Fruit { weight: 0, color: 0, blemish: 0 })
+  for reading in 0..=measure.top { all[reading].get(measure) = reading }
+  expect all.map(fruit => table.outlet_for(fruit)) == old_outlets(packed, all)
+}
+
 test "each kind of damage is named" {
   packed = eight_cells()
   expect read("") fails Damage.not_a_table
