@@ -22,6 +22,14 @@ pub fn Draft.new(take table: Table) -> Draft {
 }
 
 pub fn Draft.undecided(self, block: Block) -> List<Cell> {
+  claim every cell: Cell {
+    result.has(cell) == (contains(block, cell) and not @decided.at(cell))
+  }
+
+  claim result.all_distinct(cell => cell)
+  claim never panics
+  claim terminates
+
   grid.cells(block).filter(cell => not @decided.at(cell))
 }
 
@@ -46,6 +54,10 @@ pub fn Draft.add(edit self, rule: Rule) {
     if (old self).decided.at(cell) { @decided.at(cell) }
   }
 
+  claim if not (old self).undecided(rule.block).is_empty() {
+    @undecided(@table.extent()).size < (old self).undecided(@table.extent()).size
+  }
+
   prove every cell: Cell {
     outlet_by(@rules + [rule], cell)
       == if any_match(@rules, cell) { outlet_by(@rules, cell) } else { outlet_by([rule], cell) }
@@ -55,6 +67,7 @@ pub fn Draft.add(edit self, rule: Rule) {
 
   @rules.push(rule)
   @decided.fill(rule.block, true)
+  proof grid.part_is_smaller(@undecided(@table.extent()), (old self).undecided(@table.extent()))
 }
 
 // Stretches a rule along one measure, as far as it stays safe.
@@ -80,6 +93,7 @@ pub fn Draft.stretched(self, rule: Rule, measure: Measure) -> Rule {
 pub fn Draft.simplified(self, rule: Rule) -> Rule {
   proved require @is_safe(rule)
   claim @is_safe(result)
+  claim is_within(rule.block, result.block)
 
   var simple = rule
   for measure in Measure.all {

@@ -26,6 +26,7 @@ pub fn block_of(cell: Cell) -> Block {
 // Returns the smallest block that has all of these cells.
 pub fn block_around(members: [Cell]) -> Block {
   require members.size > 0
+  claim every cell in members { contains(result, cell) }
   claim every outer: Block {
     if members.all(cell => contains(outer, cell)) { is_within(result, outer) }
   }
@@ -61,6 +62,7 @@ pub spec fn position(block: Block, weight: Int, color: Int, blemish: Int) -> Int
 pub fn cells(block: Block) -> List<Cell> {
   claim every cell: Cell { result.has(cell) == contains(block, cell) }
   claim result.size == cell_count(block)
+  claim result.all_distinct(cell => cell)
   claim every at, cell in result { at == position(block, cell.weight, cell.color, cell.blemish) }
 
   var found = List<Cell>()
@@ -89,6 +91,17 @@ spec fn is_before(cell: Cell, weight: Int, color: Int, blemish: Int) -> Bool {
   if cell.weight != weight { return cell.weight < weight }
   if cell.color != color { return cell.color < color }
   cell.blemish < blemish
+}
+
+// Some of a list's cells, with no repeats, are fewer than the list unless they're all of it.
+pub proof fn part_is_smaller(part: [Cell], whole: [Cell]) {
+  require part.all_distinct(cell => cell), every cell in part { whole.has(cell) }
+  claim part.size <= whole.size
+  claim if part.size == whole.size {
+    every cell in whole { part.has(cell) }
+  }
+
+  pigeonhole(part, cell => cell, whole)
 }
 
 const max_cells = max_bands * max_bands * max_bands
