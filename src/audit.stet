@@ -66,6 +66,15 @@ pub fn examine(table: Table, requirement: Requirement) -> Finding {
 
   feeding = grid.cells(table.extent()).filter(cell => table.outlets.at(cell) == requirement.outlet)
   offenses = feeding.filter_map(cell => offense_at(table, requirement, cell))
+
+  // A missorted fruit's own cell is among those that were tried.
+  prove every fruit: Fruit {
+    if is_missorted(table, requirement, fruit) {
+      feeding.has(table.cell_of(fruit))
+        and holds_missorted(table, requirement, table.cell_of(fruit))
+    }
+  }
+
   Finding { requirement, cell_count: feeding.size, offenses }
 }
 
