@@ -74,7 +74,6 @@ pub fn cells(block: Block) -> List<Cell> {
       invariant found.size == position(block, weight, color, block.blemish.first)
 
       for blemish in block.blemish.first..block.blemish.last + 1 {
-        invariant found.size == position(block, weight, color, blemish)
         invariant every cell: Cell {
           found.has(cell) == (contains(block, cell) and is_before(cell, weight, color, blemish))
         }

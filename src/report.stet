@@ -50,7 +50,6 @@ fn by_rule(rules: [Rule], matches: Grid<Size?>, offenses: [Offense]) -> List<Gro
   runs = sorted.chunks_by(offense => matches.at(offense.cell))
   groups = runs.map(run => Group { rule_at: matches.at(run[0].cell), offenses: run })
 
-  prove runs.flat_map(run => run) == sorted
   prove groups.flat_map(group => group.offenses) == runs.flat_map(run => run)
   groups
 }

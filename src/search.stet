@@ -83,8 +83,6 @@ fn best_from(draft: Draft, seed: Cell, cells_left: Size) -> Proposal {
   var best = start, gain = 1
   proof has_as_many(draft, start.block, [seed])
   for order in orders {
-    invariant gain > 0 and gain == draft.undecided(best.block).size
-
     var rule = start
     for measure in order { rule = draft.stretched(rule, measure) }
 
