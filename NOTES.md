@@ -19,6 +19,8 @@
 5. A fruit that's exactly on a limit goes to the same side as in the old lookup.
 6. A damaged table or a requirement that can't be understood is refused, and never passed as fine.
 7. An existing table is never overwritten, since it may be the only copy.
+8. Every line and every limit that my buyer wrote counts, and `check` passes only if all are met.
+9. Rules or a report that were cut short never pass for the whole.
 
 ## Other rules that a user would notice
 - Outlets that the requirements don't name aren't checked.
