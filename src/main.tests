@@ -103,6 +103,21 @@ test "a table that's missing or damaged gives no rules and no report" with scena
   })
 }
 
+test "the largest table is read, and one more byte is too many" with scenarios {
+  command = each("rules t", "check t buyer")
+  var body = concat(["CGT1", [31, 31, 31]])
+  for at in 0..3 * 31 { body.put_be16(u16(1 + at % 31)) }
+  body.grow_by(32 * 32 * 32 / 2, 0x22)
+
+  with_tool(() => {
+    write_file("buyer", easy_buyer)
+    write_file("t", sealed(body))
+    expect run_command(command).exit_code == 0
+    write_file("t", sealed(body) + [0])
+    expect run_command(command) == refused(2, "t: it's larger than any table")
+  })
+}
+
 test "nothing is printed unless the old compiler makes the same table of the rules" with scenarios {
   command = each("rules navels.tbl", "check navels.tbl buyer")
   with_navels(() => {

@@ -1,6 +1,7 @@
 #!/usr/bin/env python3
 # Runs the built program on tables with 32 bands of every measure, in the patterns that need the
 # most rules or the most searching. The tables are packed here, and not by the program.
+import contextlib
 import itertools
 import os
 import random
@@ -80,3 +81,18 @@ with subprocess.Popen(
     cut_short.stdout.close()
     assert cut_short.stderr.read().startswith(b"outlets: the output is incomplete: ")
     assert cut_short.wait() == 3
+
+# An input that goes on and on is refused once it's longer than any table, and the rest isn't read.
+# The stream stops at 64 MB, in case the program doesn't.
+for command in (["rules", "/dev/stdin"], ["check", "/dev/stdin", "buyer"]):
+    with subprocess.Popen(
+        [os.environ["PROGRAM"], *command],
+        bufsize=0, stdin=subprocess.PIPE, stdout=subprocess.PIPE, stderr=subprocess.PIPE,
+    ) as reader:
+        with contextlib.suppress(BrokenPipeError):
+            reader.stdin.write(pack([1] * 32**3))
+            for _ in range(64):
+                reader.stdin.write(bytes(2**20))
+            raise AssertionError(f"{command[0]} read 64 MB of a table")
+        assert reader.communicate() == (b"", b"outlets: /dev/stdin: it's larger than any table\n")
+        assert reader.returncode == 2
