@@ -185,6 +185,9 @@ fn main() -> u8 {
   // The only way to write a file is one that can't replace another.
   claim never uses files except [io.read, io.read_text, io.save_new]
 
+  // Reading a table stops at the size of the largest one, however long the file is.
+  claim before io.read(_, most_bytes) { most_bytes == tables.max_bytes }
+
   claim after cli.read<Command> returned command {
     if result <= 1 { is_done(command, result) }
   }

@@ -1,7 +1,7 @@
 // Reads a packed table, in place of the old C reader. legacy/outlet_table.h gives the layout.
 import crc
 import cursor
-import ./bands { Axis }
+import ./bands { Axis, max_bands }
 import ./grid { Block, Cell, Grid, contains, is_within }
 import ./measures { ByMeasure, Fruit, Limits, Measure, Reading, meets, whole_scales }
 
@@ -55,6 +55,9 @@ pub table Damage | message: Str {
   bad_edges      | "its edges are out of order, off the scale or too many"
   bad_padding    | "it has an outlet after its last cell"
 }
+
+// The size of a table that has all the bands that it may.
+pub const max_bytes = 4 + 3 + 2 * 3 * (max_bands - 1) + max_bands * max_bands * max_bands / 2 + 4
 
 // The layout in legacy/outlet_table.h, which leaves no byte free.
 pub spec fn is_packing_of(packed: [u8], table: Table) -> Bool {
@@ -113,6 +116,8 @@ pub fn read(packed: [u8]) -> Table {
   claim every table: Table {
     if is_packing_of(packed, table) { succeeds }
   }
+
+  claim if succeeds { packed.size <= max_bytes }
 
   var reader = cursor.new(packed.strip_prefix("CGT1") else fail Damage.not_a_table)
   table = read_body(edit reader) catch cursor.Error(_) { fail Damage.wrong_size }
