@@ -63,7 +63,11 @@ fn recover_file(file: cli.File) -> Recovered {
     }
   }
 
-  packed = io.read(file.path()) catch e { fail Failure.bad_input("{e.unquoted()}") }
+  packed = io.read(file.path(), max_bytes: tables.max_bytes) catch e {
+    if e.reason is :too_large { fail Failure.bad_input("{file}: it's larger than any table") }
+    fail Failure.bad_input("{e.unquoted()}")
+  }
+
   table = tables.read(packed) catch damage { fail Failure.bad_input("{file}: {damage.message}") }
   found = recovery.recover(table)
   text = rule_file.write(table, found)
