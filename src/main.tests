@@ -17,6 +17,24 @@ fn refused(exit_code: u8, message: Str) -> CommandResult {
   CommandResult { exit_code, stderr: "outlets: {message}\n" }
 }
 
+test "the help is for the command that was given" with scenarios {
+  overview = """
+    usage: outlets COMMAND
+    Reads a citrus grader's outlet tables.
+      rules TABLE               print the rules behind a table
+      check TABLE REQUIREMENTS  list the bands that a buyer would refuse
+      compile RULES TABLE       make a new table from rules, by the old compiler
+      -h, --help
+
+    """
+  for_rules = "usage: outlets rules TABLE\nprint the rules behind a table\n  -h, --help\n"
+
+  with_tool(() => {
+    expect run_command(each("--help", "-h", "help")) == CommandResult { stdout: overview }
+    expect run_command("rules --help") == CommandResult { stdout: for_rules }
+  })
+}
+
 test "compile saves the old compiler's table" with scenarios {
   with_tool(() => {
     write_file("in", each(navels, "\u{feff}{navels}"))

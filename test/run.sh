@@ -30,7 +30,8 @@ grep -q 'too light at 160 g to 169 g$' out
 without_output() { "$@" >&-; }
 echo 'outlet 1: color at least 75' > easy.txt
 cp "$examples/buyer.txt" strict.txt
-for command in 'rules navels.tbl' 'check navels.tbl easy.txt' 'check navels.tbl strict.txt'; do
+for command in 'rules navels.tbl' 'check navels.tbl easy.txt' 'check navels.tbl strict.txt' \
+  '--help' 'help' 'check --help'; do
   expect_exit 3 without_output "$PROGRAM" $command
   grep -q '^outlets: the output is incomplete: ' err
 done
