@@ -192,6 +192,12 @@ fn main() -> u8 {
   // Reading a table stops at the size of the largest one, however long the file is.
   claim before io.read(_, most_bytes) { most_bytes == tables.max_bytes }
 
+  // All output goes through `print`, and the exit code is always main's result, so the claims below
+  // can't be bypassed. Unless it's told not to, cli.read prints the help and quits by itself.
+  claim never uses Stdout except [print, cli.read]
+  claim never uses Exit except [cli.read]
+  claim before cli.read<Command>(prints_help: prints) { not prints }
+
   claim after cli.read<Command> returned command {
     if result <= 1 { is_done(command, result) }
   }
