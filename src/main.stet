@@ -181,6 +181,16 @@ fn run(command: Command) -> u8 {
   0
 }
 
+fn run_command_line() -> u8 {
+  command = cli.read<Command>("outlets", prints_help: false) catch e {
+    if e.reason is not :help { fail Failure.bad_input("{e} (see --help)") }
+    print(e.help.map(line => "{line}\n").join(""))
+    return 0
+  }
+
+  run(command)
+}
+
 fn report_error(exit_code: u8, message: Str) -> u8 {
   io.report(exit_code, "outlets: {system.unquoted_line(message)}")
 }
@@ -210,8 +220,7 @@ fn main() -> u8 {
   claim if io.write_stdout failed { result == 3 }
   claim if io.save_new failed { result == 3 }
 
-  command = cli.read<Command>("outlets") catch e { return cli.report(e) }
-  run(command) catch failure {
+  run_command_line() catch failure {
     match failure {
       :bad_input(message) => report_error(2, message)
       :write_failed(message) => report_error(3, message)
