@@ -147,7 +147,21 @@ fn check(table_file: cli.File, requirements_file: cli.File) -> Bool {
   findings.all(finding => finding.offenses.is_empty())
 }
 
+// Whether the old compiler's table for the one file's text was saved as the other file.
+spec fn has_saved_table(rules_file: cli.File, table_file: cli.File) -> Bool {
+  any read_text(file) returned text {
+    file == rules_file
+      and any Legacy.compile(source) returned packed {
+        source == text and any io.save_new(path, saved) returned _ {
+          path == table_file.path() and saved == packed
+        }
+      }
+  }
+}
+
 fn compile(rules_file: cli.File, table_file: cli.File) {
+  claim if succeeds { has_saved_table(rules_file, table_file) }
+
   packed = Legacy.compile(read_text(rules_file)) catch legacy.BadRules(e) {
     fail Failure.bad_input("{rules_file}: line {e.line}: {e.message}")
   }
@@ -162,7 +176,7 @@ spec fn is_done(command: Command, exit_code: Int) -> Bool {
     :check(table_file, requirements_file) => exit_code <= 1
       and is_verdict(exit_code == 0, table_file, requirements_file)
       and has_printed_report(table_file, requirements_file)
-    :compile(_, _) => exit_code == 0 and io.save_new returned _
+    :compile(rules_file, table_file) => exit_code == 0 and has_saved_table(rules_file, table_file)
   }
 }
 
@@ -213,6 +227,7 @@ fn main() -> u8 {
   }
 
   // An input that's refused never passes.
+  claim every cli.read<Command> failed e { e.reason is :help or result == 2 }
   claim if io.read failed or io.read_text failed { result == 2 }
   claim if tables.read failed or requirements.parse failed { result == 2 }
 
