@@ -94,6 +94,10 @@ test "edges must come first, rise and fit the table" {
   expect Legacy.compile("") fails BadRules { line: 1, .. }
   expect Legacy.compile("weight edges: none\noutlet 1: any fruit") fails BadRules { line: 2, .. }
   expect Legacy.compile(edges.replace("70", "70, 70")) fails BadRules { line: 2, .. }
+  expect Legacy.compile(edges.replace("%\n", "% outlet 1: any fruit")) fails BadRules {
+    line: 3,
+    ..,
+  }
 
   most = List.filled_by(31, at => "{at + 1}").join(", ")
   expect opens(Legacy.compile(edges.replace("70", most)))

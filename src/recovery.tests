@@ -41,6 +41,15 @@ test "an exception comes before the rule around it" {
   expect rule_lines("{edges}{written.join("\n")}") == written
 }
 
+test "an outlet that's fed from two corners gets a rule for each, and not one for each cell" {
+  written: List<Text> = [
+    "outlet 1: weight under 200 g, color under 60, blemish at most 5.0%",
+    "outlet 1: weight at least 200 g, color at least 30, blemish over 2.0%",
+  ]
+
+  expect rule_lines("{edges}{written.join("\n")}") == written
+}
+
 test "a table with one outlet needs one rule, or none for the end of the belt" {
   expect rule_lines("{edges}outlet 7: any fruit") == ["outlet 7: any fruit"]
   expect rule_lines(edges) == []

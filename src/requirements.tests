@@ -25,6 +25,7 @@ test "a line that can't be understood is refused, and not skipped" {
   (line, mistake) = each(
     ("weight over 150 g", Mistake.no_outlet),
     ("outlet 16: color over 5", Mistake.no_outlet),
+    ("outlet 257: color over 5", Mistake.no_outlet),
     ("outlet 1, 2: color over 5", Mistake.no_outlet),
     ("outlet 3: color over 5", Mistake.repeated_outlet),
     ("outlet 1:", Mistake.bad_measure),
