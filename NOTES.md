@@ -10,6 +10,14 @@
   whole grams, whole color points and tenths of a percent. No allowance is made for sensor error.
 - **Can a buyer accept alternatives at one outlet,** such as large or else spotless? Not here. A
   second line for an outlet is refused, since it could mean "either" or "both".
+- **Should a file of rules have an end mark?** The old language has none, so `compile` takes a file
+  that lost its last lines, and makes a different table. A mark would catch that, but every file,
+  even a handwritten one, would need it. The same goes for a buyer's requirements.
+- **Should rules and requirements have just the same wording?** They differ in two ways, and each
+  ends in a refusal. Only a rule can say "any fruit". Only a buyer can set a limit at the end of a
+  scale, such as "color at least 0". Either could be allowed in both.
+- **How long can a file of rules or requirements be?** There's no limit here, so an endless one uses
+  up the memory. A limit would prevent that, but the spec gives none.
 
 ## Rules that must always hold
 1. The recovered rules compile to exactly the table that I started with.
@@ -20,7 +28,7 @@
 6. A damaged table or a requirement that can't be understood is refused, and never passed as fine.
 7. An existing table is never overwritten, since it may be the only copy.
 8. Every line and every limit that my buyer wrote counts, and `check` passes only if all are met.
-9. Rules or a report that were cut short never pass for the whole.
+9. If the rules or the report can't be written in full, the command fails.
 
 ## Other rules that a user would notice
 - Outlets that the requirements don't name aren't checked.
