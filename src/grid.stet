@@ -68,6 +68,7 @@ pub fn cells(block: Block) -> List<Cell> {
   var found = List<Cell>()
   found.reserve(block.weight.width() * block.color.width() * block.blemish.width())
   for weight in block.weight.first..block.weight.last + 1 {
+    // Each weight starts where the table packs its first cell.
     invariant found.size == position(block, weight, block.color.first, block.blemish.first)
 
     for color in block.color.first..block.color.last + 1 {
