@@ -1,23 +1,9 @@
 # Notes
 
 ## Open questions
-- **Is this the real grader's format?** No table or source came with the spec, so the layout in
-  legacy/outlet_table.h is our own, with its 32 bands to a measure and 15 outlets. Compare it with a
-  real table before relying on it.
-- **Which side does the real grader put a boundary on?** Here a weight or a color on an edge is in
-  the band above, and a blemish on an edge is in the band below.
-- **Is a buyer's limit about the reading or the fruit?** Here it's about the reading, which is in
-  whole grams, whole color points and tenths of a percent. No allowance is made for sensor error.
-- **Can a buyer accept alternatives at one outlet,** such as large or else spotless? Not here. A
-  second line for an outlet is refused, since it could mean "either" or "both".
-- **Should a file of rules have an end mark?** The old language has none, so `compile` takes a file
-  that lost its last lines, and makes a different table. A mark would catch that, but every file,
-  even a handwritten one, would need it. The same goes for a buyer's requirements.
-- **Should rules and requirements have just the same wording?** They differ in two ways, and each
-  ends in a refusal. Only a rule can say "any fruit". Only a buyer can set a limit at the end of a
-  scale, such as "color at least 0". Either could be allowed in both.
-- **How long can a file of rules or requirements be?** There's no limit here, so an endless one uses
-  up the memory. A limit would prevent that, but the spec gives none.
+- **Should `repair` group the bands that moved by rule?** They're to be "ordered as in `check`",
+  which goes by weight, color and blemish under each rule's heading. `repair` prints no rules, so it
+  goes by weight, color and blemish under each "Moved" heading, whichever rules sent the bands.
 
 ## Rules that must always hold
 1. The recovered rules compile to exactly the table that I started with.
@@ -29,8 +15,19 @@
 7. An existing table is never overwritten, since it may be the only copy.
 8. Every line and every limit that my buyer wrote counts, and `check` passes only if all are met.
 9. If the rules or the report can't be written in full, the command fails.
+10. A repaired table always passes `check` against the same requirements.
+11. By the old lookup, a repair leaves every fruit that its outlet accepted where it was, and sends
+    every other to the first fallback that accepts it.
+12. A repair's output lists exactly the fruit that moved, once each.
+13. A repair that's refused saves nothing, and no change is printed until the table is saved.
 
 ## Other rules that a user would notice
+- A weight or a color on an edge is in the band above, and a blemish on an edge is in the band below.
+- A buyer's limit is about the reading, with no allowance for sensor error.
+- A second line for an outlet is refused, since it could mean "either" or "both".
+- Only a rule can say "any fruit". Only a buyer can set a limit at the end of a scale, such as
+  "color at least 0".
+- Files of rules and requirements have no size limit, so an endless one uses up the memory.
 - Outlets that the requirements don't name aren't checked.
 - A buyer's outlet that gets no fruit passes, and the report points it out.
 - Requirements are refused if they're empty, if no fruit could meet a line, or if a limit lacks its
@@ -40,3 +37,6 @@
 - A table with bytes after its checksum is refused, since no rules could reproduce it.
 - Rules and requirements are UTF-8, in lower case, and may have CR LF and a byte-order mark.
   Any other break inside a line, such as a lone CR, is refused, since a comment would run on past it.
+- If both files are wrong, `check` and `repair` name the requirements.
+- `repair` treats outlet 0, the end of the belt, like any other: it can have a line, be a fallback or
+  be left with no fruit.
