@@ -1,4 +1,5 @@
-// Reads a packed table, in place of the old C reader. legacy/outlet_table.h gives the layout.
+// Reads a packed table, in place of the old C reader, and packs one. legacy/outlet_table.h gives
+// the layout.
 import crc
 import cursor
 import ./bands { Axis, max_bands }
@@ -187,4 +188,32 @@ fn read_axis(edit reader: cursor.Cursor, measure: Measure, edge_count: u8) -> Ax
 
 fn half_byte(pairs: [u8], at: Size) -> Outlet {
   if at % 2 == 0 { pairs[at / 2] >> 4 } else { pairs[at / 2] & 0x0f }
+}
+
+pub fn pack(table: Table) -> List<u8> {
+  var packed = concat(["CGT1", pack_body(table)])
+  packed.put_be32(crc.crc32(0, packed))
+  packed
+}
+
+fn pack_body(table: Table) -> List<u8> {
+  ByMeasure { weight, color, blemish } = table.axes
+  edge_counts: List<u8> = [u8(weight.edges.size), u8(color.edges.size), u8(blemish.edges.size)]
+  edge_counts
+    + pack_edges(weight.edges)
+    + pack_edges(color.edges)
+    + pack_edges(blemish.edges)
+    + pack_outlets(table.extent(), table.outlets)
+}
+
+fn pack_edges(edges: [Reading]) -> List<u8> {
+  var bytes = List<u8>()
+  for edge in edges { bytes.put_be16(u16(edge)) }
+  bytes
+}
+
+fn pack_outlets(extent: Block, outlets: Grid<Outlet>) -> List<u8> {
+  var halves = grid.cells(extent).map(cell => outlets.at(cell))
+  if halves.size % 2 == 1 { halves.push(0) }
+  List.filled_by(halves.size / 2, at => halves[2 * at] * 16 + halves[2 * at + 1])
 }

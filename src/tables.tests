@@ -30,6 +30,11 @@ test "with 32 bands, every reading on a scale goes where the old lookup sends it
   expect all.map(fruit => table.outlet_for(fruit)) == old_outlets(packed, all)
 }
 
+test "packing a table gives the bytes that it was read from" (seed: u32) {
+  packed = random_table(seed, most_edges: each(0, 4, 31))
+  expect pack(read(packed)) == packed
+}
+
 test "each kind of damage is named" {
   packed = eight_cells()
   expect read("") fails Damage.not_a_table
