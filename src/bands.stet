@@ -26,7 +26,7 @@ pub type Axis { pub readonly measure: Measure, pub readonly edges: List<Reading>
   claim every edge in @edges { 1 <= first_above(@measure, edge) <= @measure.top }
 
 // Returns the lowest reading of the band above an edge.
-fn first_above(measure: Measure, edge: Reading) -> Int {
+pub fn first_above(measure: Measure, edge: Reading) -> Int {
   match measure.on_edge {
     :above => edge
     :below => edge + 1
@@ -71,12 +71,12 @@ pub fn Axis.readings(self, span: Span) -> Range {
   claim result.high <= @measure.top
   claim every reading in 0..=@measure.top { result.has(reading) == span.has(@band_of(reading)) }
 
-  low = if span.first == 0 { 0 } else { first_above(@measure, @edges[span.first - 1]) }
-  high = if span.last == @edges.size {
-    @measure.top
-  } else {
-    first_above(@measure, @edges[span.last]) - 1
-  }
+  readings_of(@measure, @edges, span.first, span.last)
+}
 
+// Returns the readings from band `first` to band `last`, for any number of rising edges.
+pub fn readings_of(measure: Measure, edges: [Reading], first: Size, last: Size) -> Range {
+  low = if first == 0 { 0 } else { first_above(measure, edges[first - 1]) }
+  high = if last == edges.size { measure.top } else { first_above(measure, edges[last]) - 1 }
   Range { low, high }
 }
