@@ -33,6 +33,16 @@ pub fn first_above(measure: Measure, edge: Reading) -> Int {
   }
 }
 
+// Returns the edge between a reading and the one below it.
+pub fn edge_below(measure: Measure, reading: Reading) -> Reading {
+  require reading > 0
+
+  match measure.on_edge {
+    :above => reading
+    :below => reading - 1
+  }
+}
+
 // Returns none if there are too many edges, or they would leave a band empty.
 pub fn Axis.of(measure: Measure, edges: [Reading]) -> Axis? {
   claim if result is some(axis) { axis.measure == measure and axis.edges == edges }
