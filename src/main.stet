@@ -3,24 +3,47 @@ import cli
 import io
 import system
 import ./audit
+import ./edge_plans { TooManyEdges }
 import ./legacy { Legacy }
 import ./line_ends
 import ./recovery
+import ./repair_report
+import ./repairs { Stranded }
 import ./report
 import ./requirements { Requirement }
+import ./routing { Routing }
 import ./rule_file
 import ./rules { Rule }
-import ./tables { Table }
+import ./tables { Outlet, Table }
 
 // Reads a citrus grader's outlet tables.
 type Command =
   | rules(table: cli.File)  // print the rules behind a table
   | check(table: cli.File, requirements: cli.File)  // list the bands that a buyer would refuse
   | compile(rules: cli.File, table: cli.File)  // make a new table from rules, by the old compiler
+  | repair(RepairJob)  // make a new table that meets a buyer's requirements
 
 Command is cli.Cli
 
-type Failure = bad_input(Text) | write_failed(Text) | not_recompiled(Text)
+data RepairJob {
+  table: cli.File,
+  requirements: cli.File,
+  new_table: cli.File,
+  fallbacks: Fallbacks,  // outlets from 0 to 15 for the fruit that must move, best first
+} where Set.of(fallbacks).size == fallbacks.size, "a fallback is repeated"
+
+RepairJob is cli.Cli {
+  table as "TABLE",
+  requirements as "REQUIREMENTS",
+  new_table as "NEW_TABLE",
+  fallbacks as "FALLBACK"
+}
+
+// As an Outlet, a number such as -1 would be refused with a byte's range of 0 to 255.
+type Fallback = Int where 0 <= it <= 15
+type Fallbacks = List<Fallback> where it.size > 0
+
+type Failure = no_repair(Text) | bad_input(Text) | write_failed(Text) | not_recompiled(Text)
 
 data Recovered { table: Table, rules: List<Rule>, text: Text }
 
@@ -38,6 +61,17 @@ fn read_text(file: cli.File) -> Text {
   }
 
   text.trim_prefix("\u{feff}")
+}
+
+// Returns a file's bytes, and the table that they hold.
+fn read_table(file: cli.File) -> (List<u8>, Table) {
+  packed = io.read(file.path(), max_bytes: tables.max_bytes) catch e {
+    if e.reason is :too_large { fail Failure.bad_input("{file}: it's larger than any table") }
+    fail Failure.bad_input("{e.unquoted()}")
+  }
+
+  table = tables.read(packed) catch damage { fail Failure.bad_input("{file}: {damage.message}") }
+  (packed, table)
 }
 
 // Reads a table and recovers its rules. The old compiler has the last word on whether they're
@@ -63,12 +97,7 @@ fn recover_file(file: cli.File) -> Recovered {
     }
   }
 
-  packed = io.read(file.path(), max_bytes: tables.max_bytes) catch e {
-    if e.reason is :too_large { fail Failure.bad_input("{file}: it's larger than any table") }
-    fail Failure.bad_input("{e.unquoted()}")
-  }
-
-  table = tables.read(packed) catch damage { fail Failure.bad_input("{file}: {damage.message}") }
+  (packed, table) = read_table(file)
   found = recovery.recover(table)
   text = rule_file.write(table, found)
 
@@ -89,6 +118,10 @@ fn print(text: Str) {
   claim if succeeds { io.printed() == text.bytes }
 
   io.write_stdout(text) catch e { fail Failure.write_failed("the output is incomplete: {e}") }
+}
+
+fn save_table(file: cli.File, packed: [u8]) {
+  io.save_new(file.path(), packed) catch e { fail Failure.write_failed("{e.unquoted()}") }
 }
 
 fn read_requirements(file: cli.File) -> List<Requirement> {
@@ -166,7 +199,22 @@ fn compile(rules_file: cli.File, table_file: cli.File) {
     fail Failure.bad_input("{rules_file}: line {e.line}: {e.message}")
   }
 
-  io.save_new(table_file.path(), packed) catch e { fail Failure.write_failed("{e.unquoted()}") }
+  save_table(table_file, packed)
+}
+
+fn repair(job: RepairJob) {
+  wanted = read_requirements(job.requirements)
+  (_, table) = read_table(job.table)
+  fallbacks = job.fallbacks.map(number => Outlet(number))
+  repaired = repairs.repair(Routing { table, wanted, fallbacks }) catch e {
+    fail Failure.no_repair(match e {
+      Stranded(stranded) => "no fallback accepts {repair_report.fruit_text(stranded.fruit)}"
+      TooManyEdges(crowded) => "{crowded.measure.name} needs {crowded.needed} edges"
+    })
+  }
+
+  save_table(job.new_table, tables.pack(repaired.table))
+  print(repair_report.write(repaired))
 }
 
 // What an exit code of 0 or 1 promises.
@@ -177,6 +225,7 @@ spec fn is_done(command: Command, exit_code: Int) -> Bool {
       and is_verdict(exit_code == 0, table_file, requirements_file)
       and has_printed_report(table_file, requirements_file)
     :compile(rules_file, table_file) => exit_code == 0 and has_saved_table(rules_file, table_file)
+    :repair(_) => exit_code <= 1
   }
 }
 
@@ -190,6 +239,7 @@ fn run(command: Command) -> u8 {
       return 1
     }
     :compile(rules_file, table_file) => compile(rules_file, table_file)
+    :repair(job) => repair(job)
   }
 
   0
@@ -237,6 +287,7 @@ fn main() -> u8 {
 
   run_command_line() catch failure {
     match failure {
+      :no_repair(message) => report_error(1, message)
       :bad_input(message) => report_error(2, message)
       :write_failed(message) => report_error(3, message)
       :not_recompiled(message) => report_error(4, message)

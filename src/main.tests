@@ -21,9 +21,10 @@ test "the help is for the command that was given" with scenarios {
   overview = """
     usage: outlets COMMAND
     Reads a citrus grader's outlet tables.
-      rules TABLE               print the rules behind a table
-      check TABLE REQUIREMENTS  list the bands that a buyer would refuse
-      compile RULES TABLE       make a new table from rules, by the old compiler
+      rules TABLE                                      print the rules behind a table
+      check TABLE REQUIREMENTS                         list the bands that a buyer would refuse
+      compile RULES TABLE                              make a new table from rules, by the old compiler
+      repair TABLE REQUIREMENTS NEW_TABLE FALLBACK...  make a new table that meets a buyer's requirements
       -h, --help
 
     """
@@ -92,8 +93,8 @@ test "the rules that are printed compile to the same file" with scenarios {
 // Every table meets this, so only a refusal keeps `check` from exiting with 0.
 const easy_buyer = "outlet 1: color at least 0\n"
 
-test "a table that's missing or damaged gives no rules and no report" with scenarios {
-  command = each("rules t", "check t buyer")
+test "a table that's missing or damaged gives no rules, report or repair" with scenarios {
+  command = each("rules t", "check t buyer", "repair t buyer new 0")
   whole = samples.eight_cells()
   damaged: List<(List<u8>, Str)> = [
     ([], "it isn't a grader table"),
@@ -122,7 +123,7 @@ test "a table that's missing or damaged gives no rules and no report" with scena
 }
 
 test "the largest table is read, and one more byte is too many" with scenarios {
-  command = each("rules t", "check t buyer")
+  command = each("rules t", "check t buyer", "repair t buyer new 0")
   var body = concat(["CGT1", [31, 31, 31]])
   for at in 0..3 * 31 { body.put_be16(u16(1 + at % 31)) }
   body.grow_by(32 * 32 * 32 / 2, 0x22)
@@ -266,4 +267,145 @@ test "check agrees with the old lookup, on overlapping rules" (seed: u32, buyer_
   shape = tables.read(random_table(seed, most_edges: 8))
   written = rule_file.write(shape, random_rules(seed, shape.extent(), 8))
   check_against_model(Legacy.compile(written), buyer_seed)
+}
+
+fn with_strict_buyer(scene: fn()) {
+  with_navels(() => {
+    write_file(
+      "buyer",
+      """
+        outlet 1: weight at least 170 g, blemish under 1.5%
+        outlet 2: weight at least 100 g and at most 250 g, color at least 60
+        """,
+    )
+
+    scene()
+  })
+}
+
+test "repair prints what changed, and saves a table that passes check" with scenarios {
+  changes = """
+    Added weight edge 170 g
+    Added weight edge 251 g
+    Added blemish edge 1.4%
+    Moved from outlet 1 to outlet 2:
+      weight 160 g to 169 g, color 75 to 100, blemish 0.0% to 1.4%
+      weight 160 g to 169 g, color 75 to 100, blemish 1.5% to 2.0%
+      weight 170 g to 219 g, color 75 to 100, blemish 1.5% to 2.0%
+      weight 220 g to 250 g, color 75 to 100, blemish 1.5% to 2.0%
+    Moved from outlet 1 to outlet 3:
+      weight 251 g to 299 g, color 75 to 100, blemish 1.5% to 2.0%
+
+    """
+  verdicts = """
+    Outlet 1 requires weight at least 170 g, blemish under 1.5%
+    OK: no unacceptable fruit in its 3 bands.
+
+    Outlet 2 requires weight at least 100 g and at most 250 g, color at least 60
+    OK: no unacceptable fruit in its 18 bands.
+
+    """
+
+  with_strict_buyer(() => {
+    expect run_command("repair navels.tbl buyer new 2 3") == CommandResult { stdout: changes }
+    expect read_file_bytes("navels.tbl") == Legacy.compile(navels)
+    expect run_command("check new buyer") == CommandResult { stdout: verdicts }
+    expect run_command("repair new buyer again 0") == CommandResult { stdout: "No fruit moved.\n" }
+    expect read_file_bytes("again") == read_file_bytes("new")
+  })
+}
+
+// Compiles rules for a table that has 31 weight edges, from 60 g to 360 g.
+fn full_table(rule_lines: [Text]) -> List<u8> {
+  weights = List.filled_by(31, at => "{60 + 10 * at} g").join(", ")
+  edges = "weight edges: {weights}\ncolor edges: none\nblemish edges: none\n"
+  Legacy.compile(edges + rule_lines.join("\n"))
+}
+
+test "repair names the edges that it drops, and the outlets that it empties" with scenarios {
+  changes = """
+    Added weight edge 205 g
+    Dropped weight edge 70 g
+    Moved from outlet 1 to outlet 3:
+      weight 200 g to 204 g, color 0 to 100, blemish 0.0% to 100.0%
+    Moved from outlet 4 to outlet 3:
+      weight 60 g to 69 g, color 0 to 100, blemish 0.0% to 100.0%
+    Outlet 4 now gets no fruit.
+
+    """
+
+  with_tool(() => {
+    write_file("t", full_table([
+      "outlet 5: weight under 60 g",
+      "outlet 4: weight under 70 g",
+      "outlet 1: weight at least 200 g",
+      "outlet 3: any fruit",
+    ]))
+
+    write_file("buyer", "outlet 4: weight at least 75 g\noutlet 1: weight over 204 g\n")
+    expect run_command("repair t buyer new 3") == CommandResult { stdout: changes }
+  })
+}
+
+test "repair gives the first failure that applies, and saves nothing" with scenarios {
+  existing: Text? = each(none, "the only copy")
+  stripes = List.filled_by(31, at => "outlet {1 + at % 2}: weight under {60 + 10 * at} g")
+  with_tool(() => {
+    if existing is some(text) { write_file("new", text) }
+    expect run_command("repair t buyer new 0") == refused(2, "buyer: no such file or folder")
+    write_file("buyer", "# to be agreed")
+    expect run_command("repair t buyer new 0") == refused(2, "buyer: it has no requirements")
+    write_file("buyer", "outlet 0: weight under 500 g")
+    expect run_command("repair t buyer new 0") == refused(2, "t: no such file or folder")
+    write_file("t", full_table(stripes))
+    expect run_command("repair t buyer new 0")
+      == refused(1, "no fallback accepts weight 500 g, color 0, blemish 0.0%")
+    expect run_command("repair t buyer new 3") == refused(1, "weight needs 32 edges")
+    expect read_file("new") == existing
+  })
+}
+
+test "repair names the lowest fruit that no fallback accepts" with scenarios {
+  with_strict_buyer(() => {
+    expect run_command("repair navels.tbl buyer new 2")
+      == refused(1, "no fallback accepts weight 251 g, color 75, blemish 1.5%")
+  })
+}
+
+test "fallbacks that are missing, repeated or out of range are refused first" with scenarios {
+  (fallbacks, message) = each(
+    ("", "too few arguments for TABLE REQUIREMENTS NEW_TABLE FALLBACK...: expected at least 4"),
+    ("2 3 2", "a fallback is repeated"),
+    ("3 03", "a fallback is repeated"),
+    ("2 16", "FALLBACK must be 0 to 15"),
+    ("-1", "FALLBACK must be 0 to 15"),
+    ("256", "FALLBACK must be 0 to 15"),
+    ("two", "FALLBACK has to be an integer"),
+  )
+
+  with_tool(() => {
+    expect run_command("repair t buyer new {fallbacks}") == refused(2, "{message} (see --help)")
+  })
+}
+
+test "repair prints no changes if it can't save, and never overwrites a table" with scenarios {
+  with_strict_buyer(() => {
+    expect run_command("repair navels.tbl buyer navels.tbl 2 3")
+      == refused(3, "navels.tbl: it already exists")
+    expect read_file_bytes("navels.tbl") == Legacy.compile(navels)
+    expect run_command("repair navels.tbl buyer nowhere/new 2 3")
+      == refused(3, "nowhere/new: no such file or folder")
+  })
+}
+
+test "two repairs at once act as if one ran after the other" with scenarios {
+  with_strict_buyer(() => {
+    check_concurrent("repair navels.tbl buyer new 2 3", "repair navels.tbl buyer new 0")
+  })
+}
+
+test "whatever fails, repair leaves a whole table or none" with scenarios {
+  with_strict_buyer(() => {
+    check_all_or_nothing("repair navels.tbl buyer new 2 3", reads: ["rules new"])
+  })
 }

@@ -1,7 +1,7 @@
 // Words an audit's findings for a packhouse manager, who calls a cell a band.
 import ./audit { Direction, Finding, Offense }
 import ./grid { Cell, Grid, block_of, contains }
-import ./measures { Measure, Range }
+import ./measures { Limits, Measure, Range }
 import ./rule_file
 import ./rules { Rule, first_matches }
 import ./tables { Table }
@@ -63,12 +63,15 @@ fn verdict(finding: Finding) -> Text {
 
 fn offense_line(table: Table, offense: Offense) -> Text {
   sent = table.readings(block_of(offense.cell))
-  band = Measure.all.map(measure => "{measure.name} {range_text(measure, sent.get(measure))}")
   faults = offense.faults.map(fault => {
     "{complaint(fault.measure, fault.direction)} at {range_text(fault.measure, fault.readings)}"
   })
 
-  "{band.join(", ")}: {faults.join(", ")}"
+  "{band_text(sent)}: {faults.join(", ")}"
+}
+
+pub fn band_text(band: Limits) -> Text {
+  Measure.all.map(measure => "{measure.name} {range_text(measure, band.get(measure))}").join(", ")
 }
 
 table complaint(measure: Measure, direction: Direction) -> Str {

@@ -1,0 +1,33 @@
+// Words what a repair changed.
+import ./measures { Fruit, Measure, Reading }
+import ./repairs { Repair }
+import ./report { band_text }
+
+pub fn write(repair: Repair) -> Text {
+  if repair.moves.is_empty() { return "No fruit moved.\n" }
+
+  var text = ""
+  for measure in Measure.all {
+    text.add(edge_lines("Added", measure, repair.edges.get(measure).added))
+  }
+
+  for measure in Measure.all {
+    text.add(edge_lines("Dropped", measure, repair.edges.get(measure).dropped))
+  }
+
+  for group in repair.moves.chunks_by(move => (move.from, move.to)) {
+    text.add("Moved from outlet {group[0].from} to outlet {group[0].to}:\n")
+    for move in group { text.add("  {band_text(move.piece)}\n") }
+  }
+
+  for outlet in repair.emptied { text.add("Outlet {outlet} now gets no fruit.\n") }
+  text
+}
+
+fn edge_lines(verb: Str, measure: Measure, edges: [Reading]) -> Text {
+  edges.map(edge => "{verb} {measure.name} edge {measure.amount(edge)}\n").join("")
+}
+
+pub fn fruit_text(fruit: Fruit) -> Text {
+  Measure.all.map(measure => "{measure.name} {measure.amount(fruit.get(measure))}").join(", ")
+}
