@@ -1,11 +1,13 @@
 // These tests run the real main, and the real C code, on a simulated machine.
+import random
 import server/scenarios {
   CommandResult, check_all_or_nothing, check_concurrent, read_file, read_file_bytes, run_command,
   write_file,
 }
 import ./buyers { random_buyer }
+import ./plain_repair { expected_repair }
 import ./plain_report { edges_in, expected_report }
-import ./samples { random_rules, random_table, sealed }
+import ./samples { crowded_table, old_outlets, random_rules, random_table, sealed }
 
 const navels: Str = embed "../examples/navels.rules"
 
@@ -408,4 +410,45 @@ test "whatever fails, repair leaves a whole table or none" with scenarios {
   with_strict_buyer(() => {
     check_all_or_nothing("repair navels.tbl buyer new 2 3", reads: ["rules new"])
   })
+}
+
+// Runs `repair` for a drawn buyer and fallbacks, and compares all that it does with the model.
+fn repair_against_model(packed: [u8], seed: u32) {
+  drawn = random_buyer(seed, edges_in(packed))
+  var rng = random.new(seed), fallbacks = List.filled_by(16, outlet => u8(outlet))
+  fallbacks.truncate(drawn.lines.size + 2)
+  rng.shuffle(edit fallbacks)
+  fallbacks.truncate(1 + rng.below(2 * fallbacks.size))
+
+  with_tool(() => {
+    write_file("t", packed)
+    write_file("buyer", drawn.text)
+    ran = run_command("repair t buyer new {fallbacks.map(outlet => "{outlet}").join(" ")}")
+    expected = expected_repair(packed, drawn, fallbacks) catch plain_repair.Refusal(refusal) {
+      expect ran == refused(1, refusal.message) and read_file_bytes("new") is none
+      return
+    }
+
+    expect ran == CommandResult { stdout: expected.text }
+    saved = read_file_bytes("new") else panic("nothing was saved")
+    expect edges_in(saved) == expected.edges
+    expect old_outlets(saved, expected.outlets.keys()) == expected.outlets.values()
+    expect (saved == packed) == (expected.text == "No fruit moved.\n")
+    expect run_command("check new buyer").exit_code == 0
+  })
+}
+
+test "repair agrees with the model, on random cells" (seed: u32, buyer_seed: u32, is_crowded: Bool)
+    with scenarios {
+  repair_against_model(
+    if is_crowded { crowded_table(seed) } else { random_table(seed) },
+    buyer_seed,
+  )
+}
+
+test "repair agrees with the model, where edges are to spare" (seed: u32, buyer_seed: u32)
+    with scenarios {
+  shape = tables.read(crowded_table(seed))
+  written = rule_file.write(shape, random_rules(seed, shape.extent(), 8))
+  repair_against_model(Legacy.compile(written), buyer_seed)
 }

@@ -35,7 +35,7 @@ pub fn edges_in(packed: [u8]) -> ByMeasure<List<Reading>> {
 
 // Asks the old lookup about a table with just these edges, whose bands feed outlets 1 and 2 in
 // turn.
-fn old_ranges(measure: Measure, edges: [Reading]) -> List<Range> {
+pub fn old_ranges(measure: Measure, edges: [Reading]) -> List<Range> {
   var body = concat(["CGT1", [0, 0, 0]])
   body[4 + Int(measure)] = u8(edges.size)
   for edge in edges { body.put_be16(u16(edge)) }
@@ -154,13 +154,13 @@ fn faults(line: Line, band: Band) -> List<Text> {
   found
 }
 
-fn worded(measure: Measure, range: Range) -> Text {
+pub fn worded(measure: Measure, range: Range) -> Text {
   if range.low == range.high { return amount(measure, range.low) }
   if range.high == 65535 { return "{range.low} g or more" }
   "{amount(measure, range.low)} to {amount(measure, range.high)}"
 }
 
-fn amount(measure: Measure, reading: Reading) -> Text {
+pub fn amount(measure: Measure, reading: Reading) -> Text {
   match measure {
     :weight => "{reading} g"
     :color => "{reading}"

@@ -41,7 +41,22 @@ pub fn random_table(seed: u32, most_edges: Int = 4) -> List<u8> {
   weight = draw_edges(edit rng, most_edges, 1, 65535)
   color = draw_edges(edit rng, most_edges, 1, 100)
   blemish = draw_edges(edit rng, most_edges, 0, 999)
+  draw_cells(edit rng, weight, color, blemish)
+}
 
+// The same, but one or two measures have 30 or 31 edges, and the rest have at most one.
+pub fn crowded_table(seed: u32) -> List<u8> {
+  var rng = random.new(seed), edges = List<List<Int>>()
+  for _ in 0..3 { edges.push(draw_edges(edit rng, 1, 1, 100)) }
+  for _ in 0..2 {
+    measure_at = rng.below(3)
+    edges[measure_at] = List.filled_by(30 + rng.below(2), at => 3 * at + 2)
+  }
+
+  draw_cells(edit rng, edges[0], edges[1], edges[2])
+}
+
+fn draw_cells(edit rng: random.Rng, weight: [Int], color: [Int], blemish: [Int]) -> List<u8> {
   var body = concat(["CGT1", [u8(weight.size), u8(color.size), u8(blemish.size)]])
   for edge in weight + color + blemish { body.put_be16(u16(edge)) }
 
