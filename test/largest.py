@@ -1,6 +1,7 @@
 #!/usr/bin/env python3
 # Runs the built program on tables with 32 bands of every measure, in the patterns that need the
 # most rules or the most searching. The tables are packed here, and not by the program.
+import collections
 import contextlib
 import itertools
 import os
@@ -72,6 +73,41 @@ assert len(set(offenses)) == len(offenses) == 32**3
 assert offenses[-1] == (
     "    weight 360 g or more, color 93 to 100, blemish 15.1% to 100.0%: too orange at 93 to 100"
 )
+
+
+def repair(table, new_table, fallbacks):
+    started = time.monotonic()
+    lines = run("repair", table, "limits", new_table, *map(str, fallbacks)).splitlines()
+    seconds = time.monotonic() - started
+    print(f"{table}: repaired in {seconds:.1f} s")
+    assert seconds < 10
+    return lines
+
+
+# A very long repair. Each outlet accepts a little more than the one before, so every measure gains
+# 30 edges and needs none of its old ones. All but the one band that outlet 1 accepts have to move.
+with open("limits", "w") as file:
+    file.writelines(
+        f"outlet {n}: weight over {213 - 10 * n} g and under {197 + 10 * n} g,"
+        f" color at least {52 - 3 * n} and at most {46 + 3 * n},"
+        f" blemish at least {50 - n}% and at most {50 + n}%\n"
+        for n in range(1, 16)
+    )
+
+changes = repair("uniform", "nested", [*range(1, 16), 0])
+kinds = collections.Counter(line.split()[0] for line in changes)
+assert kinds == {"Added": 90, "Dropped": 90, "Moved": 15, "weight": 62**3 - 1}, kinds
+assert len(set(changes)) == len(changes)
+run("check", "nested", "limits")
+
+# Noise needs all of its edges, so this limit is on one of them.
+with open("limits", "w") as file:
+    file.writelines(f"outlet {outlet}: weight at least 160 g\n" for outlet in range(1, 16))
+
+repair("noise", "heavy", [0])
+with open("noise", "rb") as before, open("heavy", "rb") as after:
+    cells = [half for byte in before.read()[7 + 2 * 93 : -4] for half in divmod(byte, 16)]
+    assert after.read() == pack([0] * 11 * 32 * 32 + cells[11 * 32 * 32 :])
 
 # These rules are far more than a pipe holds, so a reader that leaves early cuts them short.
 with subprocess.Popen(

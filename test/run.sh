@@ -35,3 +35,11 @@ for command in 'rules navels.tbl' 'check navels.tbl easy.txt' 'check navels.tbl 
   expect_exit 3 without_output "$PROGRAM" $command
   grep -q '^outlets: the output is incomplete: ' err
 done
+
+expect_exit 0 "$PROGRAM" repair navels.tbl strict.txt repaired.tbl 2 3
+expect_exit 0 "$PROGRAM" check repaired.tbl strict.txt
+
+# A repair saves before it prints, so losing its output leaves the table.
+expect_exit 3 without_output "$PROGRAM" repair navels.tbl strict.txt unreported.tbl 2 3
+grep -q '^outlets: the output is incomplete: ' err
+cmp repaired.tbl unreported.tbl
