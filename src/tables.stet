@@ -191,12 +191,16 @@ fn half_byte(pairs: [u8], at: Size) -> Outlet {
 }
 
 pub fn pack(table: Table) -> List<u8> {
+  claim is_packing_of(result, table)
+
   var packed = concat(["CGT1", pack_body(table)])
   packed.put_be32(crc.crc32(0, packed))
   packed
 }
 
 fn pack_body(table: Table) -> List<u8> {
+  claim result.size == body_size(table) and starts_with_body(result, table)
+
   ByMeasure { weight, color, blemish } = table.axes
   edge_counts: List<u8> = [u8(weight.edges.size), u8(color.edges.size), u8(blemish.edges.size)]
   edge_counts
@@ -207,13 +211,24 @@ fn pack_body(table: Table) -> List<u8> {
 }
 
 fn pack_edges(edges: [Reading]) -> List<u8> {
+  claim result.size == 2 * edges.size and starts_with_edges(result, edges)
+
   var bytes = List<u8>()
   for edge in edges { bytes.put_be16(u16(edge)) }
   bytes
 }
 
 fn pack_outlets(extent: Block, outlets: Grid<Outlet>) -> List<u8> {
+  claim result.size == (grid.cell_count(extent) + 1) / 2 and are_outlets_of(result, extent, outlets)
+
   var halves = grid.cells(extent).map(cell => outlets.at(cell))
   if halves.size % 2 == 1 { halves.push(0) }
   List.filled_by(halves.size / 2, at => halves[2 * at] * 16 + halves[2 * at + 1])
+}
+
+// A table that's saved and read back sends every fruit where it did.
+pub proof fn packing_fixes_outlets(packed: [u8], saved: Table, read_back: Table) {
+  require is_packing_of(packed, saved), is_packing_of(packed, read_back)
+  claim saved.axes == read_back.axes
+  claim every fruit: Fruit { saved.outlet_for(fruit) == read_back.outlet_for(fruit) }
 }
