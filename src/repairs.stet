@@ -49,6 +49,8 @@ fn rerouted(routing: Routing, axes: Axes) -> Table {
 
 // `edges` has those of both tables. The sort is stable, so each pair's pieces stay in order.
 fn moves_between(before: Table, after: Table, edges: Edges) -> List<Move> {
+  proved require pieces.are_all_valid(edges)
+
   pieces.cut_by(edges)
     .map(piece => move_of(before, after, piece))
     .filter(move => move.from != move.to)
