@@ -90,7 +90,7 @@ fn merged(measure: Measure, one: [Reading], other: [Reading]) -> List<Reading> {
   (one + other).sorted()
 }
 
-fn needed_edges(routing: Routing, measure: Measure) -> List<Reading> {
+pub fn needed_edges(routing: Routing, measure: Measure) -> List<Reading> {
   claim are_valid(measure, result)
   claim every edge: Reading { result.has(edge) == is_needed(routing, measure, edge) }
 

@@ -51,6 +51,9 @@ pub fn cut_by(edges: Edges) -> List<Limits> {
   }
 
   claim every i in 0..result.size, j in 0..i { precedes(result[j], result[i]) }
+  claim every fruit: Fruit {
+    if meets(fruit, whole_scales) { result.count(piece => meets(fruit, piece)) == 1 }
+  }
 
   weights = ranges(:weight, edges.weight)
   colors = ranges(:color, edges.color)
