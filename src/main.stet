@@ -43,7 +43,7 @@ RepairJob is cli.Cli {
 type Fallback = Int where 0 <= it <= 15
 type Fallbacks = List<Fallback> where it.size > 0
 
-type Failure = no_repair(Text) | bad_input(Text) | write_failed(Text) | not_recompiled(Text)
+type Failure = bad_input(Text) | write_failed(Text) | not_recompiled(Text)
 
 data Recovered { table: Table, rules: List<Rule>, text: Text }
 
@@ -65,6 +65,12 @@ fn read_text(file: cli.File) -> Text {
 
 // Returns a file's bytes, and the table that they hold.
 fn read_table(file: cli.File) -> (List<u8>, Table) {
+  claim if succeeds {
+    any io.read(path) returned contents {
+      path == file.path() and result == (contents, tables.read(contents))
+    }
+  }
+
   packed = io.read(file.path(), max_bytes: tables.max_bytes) catch e {
     if e.reason is :too_large { fail Failure.bad_input("{file}: it's larger than any table") }
     fail Failure.bad_input("{e.unquoted()}")
@@ -202,12 +208,46 @@ fn compile(rules_file: cli.File, table_file: cli.File) {
   save_table(table_file, packed)
 }
 
-fn repair(job: RepairJob) {
+// Whether a routing is made of this job's two files and its fallbacks.
+spec fn is_routing_of(routing: Routing, job: RepairJob) -> Bool {
+  any read_table(one) returned loaded {
+    one == job.table and any read_requirements(other) returned wanted {
+      other == job.requirements
+        and routing.table == loaded.1
+        and routing.wanted == wanted
+        and routing.fallbacks.map(outlet => Int(outlet)) == job.fallbacks
+    }
+  }
+}
+
+// Whether the job's repaired table was saved, and the whole output is the report of that repair.
+spec fn has_repaired(job: RepairJob) -> Bool {
+  any repairs.repair(routing) returned repaired {
+    is_routing_of(routing, job) and any io.save_new(path, saved) returned _ {
+      path == job.new_table.path()
+        and tables.is_packing_of(saved, repaired.table)
+        and any repair_report.write(reported) returned text {
+          reported == repaired and io.printed() == text.bytes
+        }
+    }
+  }
+}
+
+spec fn has_no_repair(job: RepairJob) -> Bool {
+  any repairs.repair(routing) failed _ { is_routing_of(routing, job) }
+}
+
+// Returns the exit code.
+fn repair(job: RepairJob) -> u8 {
+  claim if succeeds { is_done(:repair(job), result) }
+  claim before io.save_new(_, _) { repairs.repair returned _ }
+  claim before print(_) { io.save_new returned _ }
+
   wanted = read_requirements(job.requirements)
   (_, table) = read_table(job.table)
   fallbacks = job.fallbacks.map(number => Outlet(number))
   repaired = repairs.repair(Routing { table, wanted, fallbacks }) catch e {
-    fail Failure.no_repair(match e {
+    return report_error(1, match e {
       Stranded(stranded) => "no fallback accepts {repair_report.fruit_text(stranded.fruit)}"
       TooManyEdges(crowded) => "{crowded.measure.name} needs {crowded.needed} edges"
     })
@@ -215,6 +255,7 @@ fn repair(job: RepairJob) {
 
   save_table(job.new_table, tables.pack(repaired.table))
   print(repair_report.write(repaired))
+  0
 }
 
 // What an exit code of 0 or 1 promises.
@@ -225,12 +266,17 @@ spec fn is_done(command: Command, exit_code: Int) -> Bool {
       and is_verdict(exit_code == 0, table_file, requirements_file)
       and has_printed_report(table_file, requirements_file)
     :compile(rules_file, table_file) => exit_code == 0 and has_saved_table(rules_file, table_file)
-    :repair(_) => exit_code <= 1
+    :repair(job) => if exit_code == 0 {
+      has_repaired(job)
+    } else {
+      exit_code == 1 and has_no_repair(job)
+    }
   }
 }
 
 fn run(command: Command) -> u8 {
   claim if succeeds { is_done(command, result) }
+  claim if io.read failed or io.read_text failed { fails Failure.bad_input(_) }
   claim if tables.read failed or requirements.parse failed { fails Failure.bad_input(_) }
 
   match command {
@@ -239,13 +285,20 @@ fn run(command: Command) -> u8 {
       return 1
     }
     :compile(rules_file, table_file) => compile(rules_file, table_file)
-    :repair(job) => repair(job)
+    :repair(job) => return repair(job)
   }
 
   0
 }
 
 fn run_command_line() -> u8 {
+  claim after cli.read<Command> returned command {
+    if succeeds { is_done(command, result) }
+  }
+
+  claim if io.read failed or io.read_text failed { fails Failure.bad_input(_) }
+  claim if tables.read failed or requirements.parse failed { fails Failure.bad_input(_) }
+
   command = cli.read<Command>("outlets", prints_help: false) catch e {
     if e.reason is not :help { fail Failure.bad_input("{e} (see --help)") }
     print(e.help.map(line => "{line}\n").join(""))
@@ -280,6 +333,7 @@ fn main() -> u8 {
   claim every cli.read<Command> failed e { e.reason is :help or result == 2 }
   claim if io.read failed or io.read_text failed { result == 2 }
   claim if tables.read failed or requirements.parse failed { result == 2 }
+  claim if repairs.repair failed { result == 1 }
 
   // Output that was cut short never passes for the whole.
   claim if io.write_stdout failed { result == 3 }
@@ -287,7 +341,6 @@ fn main() -> u8 {
 
   run_command_line() catch failure {
     match failure {
-      :no_repair(message) => report_error(1, message)
       :bad_input(message) => report_error(2, message)
       :write_failed(message) => report_error(3, message)
       :not_recompiled(message) => report_error(4, message)
