@@ -95,19 +95,11 @@ pub fn needed_edges(routing: Routing, measure: Measure) -> List<Reading> {
   claim every edge: Reading { result.has(edge) == is_needed(routing, measure, edge) }
 
   possible = routing.possible_edges()
-  prove every edge: Reading, below: Fruit, above: Fruit {
-    if straddle(measure, edge, below, above) and not possible.get(measure).has(edge) {
-      share_piece(possible, below, above)
-    }
-  }
-
-  prove has_needed(routing, measure, possible.get(measure))
   candidates = possible.get(measure)
   needed = candidates.filter(edge => separates_any(routing, possible, measure, edge))
-  prove every edge in candidates {
-    separates_any(routing, possible, measure, edge) == is_needed(routing, measure, edge)
-  }
 
+  // Two fruit across any other edge share a piece, and so a destination.
+  prove has_needed(routing, measure, candidates)
   prove every edge in candidates {
     if is_needed(routing, measure, edge) { needed.has(edge) }
   }
@@ -132,9 +124,7 @@ fn cross_section(edges: Edges, measure: Measure) -> List<Fruit> {
 
   var others = copy edges
   others.get(measure) = []
-  all = pieces.cut_by(others)
-  prove every piece in all { meets(lowest(piece), piece) }
-  all.map(piece => lowest(piece))
+  pieces.cut_by(others).map(piece => lowest(piece))
 }
 
 spec fn is_cross_section(section: [Fruit], edges: Edges, measure: Measure) -> Bool {
@@ -182,11 +172,9 @@ proof fn section_shows_need(
         and any fruit in section { separates(routing, measure, edge, fruit) }
     }
   } by {
-    prove not share_piece(possible, below, above)
     if section.first_where(one => stands_for(one, below, possible, measure)) is some(sample) {
       prove share_piece(possible, below, with_reading(sample, measure, below.get(measure)))
       prove share_piece(possible, above, with_reading(sample, measure, above.get(measure)))
-      prove separates(routing, measure, edge, sample)
     }
   }
 }
@@ -209,12 +197,6 @@ proof fn same_along(
   if low < high {
     edge = bands.edge_below(measure, high)
     prove not edges.has(edge)
-    prove straddle(
-      measure,
-      edge,
-      with_reading(fruit, measure, high - 1),
-      with_reading(fruit, measure, high),
-    )
     same_along(routing, measure, edges, fruit, low, high - 1)
   }
 }

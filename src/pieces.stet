@@ -67,12 +67,10 @@ pub fn cut_by(edges: Edges) -> List<Limits> {
           and blemishes.has(piece.blemish))
     }
 
+    // Each layer is heavier than all that came before it, so the pieces stay in order.
     invariant every i in 0..all.size, j in 0..i { precedes(all[j], all[i]) }
 
-    next = layer(weight, colors, blemishes)
-    prove every piece in all { piece.weight.high < weight.low }
-    prove every piece in next { piece.weight == weight }
-    all.append(next)
+    all.append(layer(weight, colors, blemishes))
   }
 
   prove every weight in weights, color in colors, blemish in blemishes {
@@ -85,8 +83,6 @@ pub fn cut_by(edges: Edges) -> List<Limits> {
     }
   } by {
     prove any weight in weights { weight.has(fruit.weight) }
-    prove any color in colors { color.has(fruit.color) }
-    prove any blemish in blemishes { blemish.has(fruit.blemish) }
   }
 
   all

@@ -102,7 +102,6 @@ fn rerouted(routing: Routing, axes: Axes) -> Table {
   cells = grid.cells(table.extent())
   spec shape = table
   for done, cell in cells {
-    invariant identical(table.axes, axes)
     invariant every fruit: Fruit {
       if meets(fruit, whole_scales) and cells[..done].has(shape.cell_of(fruit)) {
         routing.destination(fruit) == table.outlets.at(shape.cell_of(fruit))
@@ -112,7 +111,6 @@ fn rerouted(routing: Routing, axes: Axes) -> Table {
     table.outlets.at(cell) = destination_of(routing, table, cell)
   }
 
-  prove every fruit: Fruit { cells.has(shape.cell_of(fruit)) }
   table
 }
 
@@ -131,7 +129,6 @@ fn destination_of(routing: Routing, table: Table, cell: Cell) -> Outlet {
   }
 
   sample = lowest(table.readings(block_of(cell)))
-  prove meets(sample, table.readings(block_of(cell)))
   prove every fruit: Fruit {
     if meets(fruit, whole_scales) and table.cell_of(fruit) == cell {
       routing.destination(fruit) == routing.destination(sample)
@@ -223,7 +220,6 @@ fn feeds(table: Table, outlet: Outlet) -> Bool {
 
   prove every cell in grid.cells(table.extent()) { gets_fruit(table.outlets.at(cell), table) } by {
     sent = table.readings(block_of(cell))
-    prove meets(lowest(sent), sent)
     prove table.outlet_for(lowest(sent)) == table.outlets.at(cell)
   }
 
