@@ -1,9 +1,9 @@
 # Notes
 
 ## Open questions
-- **Should `repair` group the bands that moved by rule?** They're to be "ordered as in `check`",
-  which goes by weight, color and blemish under each rule's heading. `repair` prints no rules, so it
-  goes by weight, color and blemish under each "Moved" heading, whichever rules sent the bands.
+- **Is more than one line under a heading all right with `--short`?** If a heading's bands form an L
+  or have a gap, one line from their lowest readings to their highest would list fruit that didn't
+  move, or that went elsewhere, against rule 12. So such a heading keeps several lines.
 
 ## Rules that must always hold
 1. The recovered rules compile to exactly the table that I started with.
@@ -18,8 +18,10 @@
 10. A repaired table always passes `check` against the same requirements.
 11. By the old lookup, a repair leaves every fruit that its outlet accepted where it was, and sends
     every other to the first fallback that accepts it.
-12. A repair's output lists exactly the fruit that moved, once each.
+12. A repair's output lists exactly the fruit that moved, once each, with `--short` or without it.
 13. A repair that's refused saves nothing, and no change is printed until the table is saved.
+14. The saved table is the same, byte for byte, with `--short` or without it.
+15. No heading has more lines with `--short` than without it.
 
 ## Other rules that a user would notice
 - A weight or a color on an edge is in the band above, and a blemish on an edge is in the band below.
@@ -40,3 +42,7 @@
 - If both files are wrong, `check` and `repair` name the requirements.
 - `repair` treats outlet 0, the end of the belt, like any other: it can have a line, be a fallback or
   be left with no fruit.
+- Lines under a "Moved" heading go by their lowest weight, then color, then blemish, with `--short`
+  or without it. They're never grouped by rule.
+- `--short` joins bands along one measure at a time, in whichever order of the measures leaves that
+  heading the fewest lines. In a tie, it joins blemish first, then color, then weight.
