@@ -4,11 +4,12 @@ import io
 import system
 import ./audit
 import ./edge_plans { TooManyEdges }
+import ./joins
 import ./legacy { Legacy }
 import ./line_ends
 import ./recovery
 import ./repair_report
-import ./repairs { Stranded }
+import ./repairs { Repair, Stranded }
 import ./report
 import ./requirements { Requirement }
 import ./routing { Routing }
@@ -30,6 +31,7 @@ data RepairJob {
   requirements: cli.File,
   new_table: cli.File,
   fallbacks: Fallbacks,  // outlets from 0 to 15 for the fruit that must move, best first
+  short: Bool,           // join the bands that moved into fewer lines
 } where Set.of(fallbacks).size == fallbacks.size, "a fallback is repeated"
 
 RepairJob is cli.Cli {
@@ -254,7 +256,8 @@ fn repair(job: RepairJob) -> u8 {
   }
 
   save_table(job.new_table, tables.pack(repaired.table))
-  print(repair_report.write(repaired))
+  moves = if job.short { joins.joined(repaired.moves) } else { repaired.moves }
+  print(repair_report.write(Repair { ..repaired, moves }))
   0
 }
 
