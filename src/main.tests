@@ -8,6 +8,7 @@ import ./buyers { random_buyer }
 import ./plain_repair { expected_repair }
 import ./plain_report { edges_in, expected_report }
 import ./samples { crowded_table, old_outlets, random_rules, random_table, sealed }
+import ./short_lists { check_short_list }
 
 const navels: Str = embed "../examples/navels.rules"
 
@@ -572,13 +573,21 @@ fn repair_against_model(packed: [u8], seed: u32) {
   with_tool(() => {
     write_file("t", packed)
     write_file("buyer", drawn.text)
-    ran = run_command("repair t buyer new {fallbacks.map(outlet => "{outlet}").join(" ")}")
+    fallback_text = fallbacks.map(outlet => "{outlet}").join(" ")
+    ran = run_command("repair t buyer new {fallback_text}")
+    short = run_command("repair --short t buyer short {fallback_text}")
+    expect read_file_bytes("short") == read_file_bytes("new")
+
     expected = expected_repair(packed, drawn, fallbacks) catch plain_repair.Refusal(refusal) {
       expect ran == refused(1, refusal.message) and read_file_bytes("new") is none
+      expect short == ran
       return
     }
 
     expect ran == CommandResult { stdout: expected.text }
+    expect short.exit_code == 0 and short.stderr == ""
+    check_short_list(short.stdout, expected.text)
+
     saved = read_file_bytes("new") else panic("nothing was saved")
     expect edges_in(saved) == expected.edges
     expect old_outlets(saved, expected.outlets.keys()) == expected.outlets.values()

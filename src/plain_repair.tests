@@ -147,7 +147,7 @@ fn ranges_between(measure: Measure, edges: [Reading]) -> List<Range> {
   ranges
 }
 
-fn band_line(band: Limits) -> Text {
+pub fn band_line(band: Limits) -> Text {
   "  weight {worded(:weight, band.weight)}, color {worded(:color, band.color)}, "
     + "blemish {worded(:blemish, band.blemish)}\n"
 }
