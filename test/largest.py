@@ -3,6 +3,7 @@
 # most rules or the most searching. The tables are packed here, and not by the program.
 import collections
 import contextlib
+import filecmp
 import itertools
 import os
 import random
@@ -75,13 +76,21 @@ assert offenses[-1] == (
 )
 
 
-def repair(table, new_table, fallbacks):
+def repair(table, new_table, fallbacks, *options):
     started = time.monotonic()
-    lines = run("repair", table, "limits", new_table, *map(str, fallbacks)).splitlines()
+    lines = run("repair", *options, table, "limits", new_table, *map(str, fallbacks)).splitlines()
     seconds = time.monotonic() - started
-    print(f"{table}: repaired in {seconds:.1f} s")
+    print(f"{table}: repaired in {seconds:.1f} s", *options)
     assert seconds < 10
     return lines
+
+
+# Repeats a repair with --short, checks that only its bands differ, and returns those.
+def short_bands(table, new_table, fallbacks, long):
+    short = repair(table, f"{new_table}.short", fallbacks, "--short")
+    assert filecmp.cmp(new_table, f"{new_table}.short", shallow=False)
+    assert [line for line in short if line[0] != " "] == [line for line in long if line[0] != " "]
+    return [line for line in short if line[0] == " "]
 
 
 # A very long repair. Each outlet accepts a little more than the one before, so every measure gains
@@ -100,14 +109,26 @@ assert kinds == {"Added": 90, "Dropped": 90, "Moved": 15, "weight": 62**3 - 1}, 
 assert len(set(changes)) == len(changes)
 run("check", "nested", "limits")
 
+# Each heading's bands form a hollow box, which has six sides.
+assert len(short_bands("uniform", "nested", [*range(1, 16), 0], changes)) == 15 * 6
+
 # Noise needs all of its edges, so this limit is on one of them.
 with open("limits", "w") as file:
     file.writelines(f"outlet {outlet}: weight at least 160 g\n" for outlet in range(1, 16))
 
-repair("noise", "heavy", [0])
+changes = repair("noise", "heavy", [0])
 with open("noise", "rb") as before, open("heavy", "rb") as after:
     cells = [half for byte in before.read()[7 + 2 * 93 : -4] for half in divmod(byte, 16)]
     assert after.read() == pack([0] * 11 * 32 * 32 + cells[11 * 32 * 32 :])
+assert len(short_bands("noise", "heavy", [0], changes)) < sum(line[0] == " " for line in changes)
+
+# Half of the checkers move, and no two of them can be joined.
+with open("limits", "w") as file:
+    file.write("outlet 2: weight under 60 g, color under 3, blemish at most 0.0%\n")
+
+changes = repair("checkers", "halved", [0])
+assert len(changes[1:-1]) == 32**3 // 2
+assert short_bands("checkers", "halved", [0], changes) == changes[1:-1]
 
 # These rules are far more than a pipe holds, so a reader that leaves early cuts them short.
 with subprocess.Popen(
