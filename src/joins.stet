@@ -1,6 +1,8 @@
 // Joins a repair's moves into fewer, larger ones that list the same fruit.
-import ./measures { Limits, Measure, Range }
-import ./repairs { Move }
+import ./measures { Fruit, Limits, Measure, Range, meets, whole_scales }
+import ./pieces { lowest }
+import ./repairs { Move, are_moves_between }
+import ./tables { Outlet, Table }
 
 // The first of these wins a tie.
 const orders: [[Measure; 3]; 6] = [
@@ -12,12 +14,72 @@ const orders: [[Measure; 3]; 6] = [
   [:weight, :color, :blemish],
 ]
 
+// Whether each heading lists every fruit just as often as it did, in no more lines.
+pub spec fn is_joining_of(short: [Move], long: [Move]) -> Bool {
+  (every from: Outlet, to: Outlet, fruit: Fruit {
+    times_listed(short, from, to, fruit) == times_listed(long, from, to, fruit)
+  })
+    and every from: Outlet, to: Outlet { line_count(short, from, to) <= line_count(long, from, to) }
+}
+
+spec fn times_listed(moves: [Move], from: Outlet, to: Outlet, fruit: Fruit) -> Int {
+  moves.count(move => move.from == from and move.to == to and meets(fruit, move.piece))
+}
+
+spec fn line_count(moves: [Move], from: Outlet, to: Outlet) -> Int {
+  moves.count(move => move.from == from and move.to == to)
+}
+
 pub fn joined(moves: [Move]) -> List<Move> {
-  moves.chunks_by(move => (move.from, move.to)).flat_map(group => joined_group(group))
+  claim is_joining_of(result, moves)
+
+  groups = moves.chunks_by(move => (move.from, move.to))
+  var short = List<Move>()
+  for done, group in groups {
+    invariant is_joining_of(short, groups[..done].flat_map(one => one))
+
+    short.append(joined_group(group))
+  }
+
+  short
+}
+
+// A short list never names a fruit that stayed put, or leaves out one that moved.
+pub proof fn stays_exact(short: [Move], long: [Move], before: Table, after: Table) {
+  require is_joining_of(short, long), are_moves_between(long, before, after)
+  claim are_moves_between(short, before, after)
+
+  prove every move in short, fruit: Fruit {
+    if meets(fruit, move.piece) {
+      meets(fruit, whole_scales)
+        and move.from != move.to
+        and move.from == before.outlet_for(fruit)
+        and move.to == after.outlet_for(fruit)
+    }
+  } by {
+    prove times_listed(short, move.from, move.to, fruit) > 0
+    prove times_listed(long, move.from, move.to, fruit) > 0
+  }
+
+  prove every move in short { move.from != move.to } by {
+    prove meets(lowest(move.piece), move.piece)
+  }
+
+  prove every fruit: Fruit {
+    short.count(move => meets(fruit, move.piece)) == long.count(move => meets(fruit, move.piece))
+  } by {
+    source = before.outlet_for(fruit)
+    target = after.outlet_for(fruit)
+    prove short.count(move => meets(fruit, move.piece))
+      == times_listed(short, source, target, fruit)
+    prove long.count(move => meets(fruit, move.piece)) == times_listed(long, source, target, fruit)
+  }
 }
 
 // The order matters: a T comes out as two moves if its bar is joined first, and else as three.
 fn joined_group(group: [Move]) -> List<Move> {
+  claim is_joining_of(result, group)
+
   var fewest = copy group
   for order in orders {
     var tried = copy group
@@ -29,13 +91,17 @@ fn joined_group(group: [Move]) -> List<Move> {
 }
 
 fn joined_along(measure: Measure, moves: [Move]) -> List<Move> {
+  claim is_joining_of(result, moves)
+
   in_rows = moves.sorted_by(move => {
     (one, other) = across(measure, move.piece)
     (one.low, other.low, move.piece.get(measure).low)
   })
 
   var runs = List<Move>()
-  for move in in_rows {
+  for done, move in in_rows {
+    invariant is_joining_of(runs, in_rows[..done])
+
     if runs.last() is some(run) and join(measure, run, move) is some(longer) {
       runs[runs.size - 1] = longer
     } else {

@@ -227,12 +227,19 @@ spec fn has_repaired(job: RepairJob) -> Bool {
   any repairs.repair(routing) returned repaired {
     is_routing_of(routing, job) and any io.save_new(path, saved) returned _ {
       path == job.new_table.path()
+        and any tables.pack(table) returned packed { table == repaired.table and saved == packed }
         and tables.is_packing_of(saved, repaired.table)
         and any repair_report.write(reported) returned text {
-          reported == repaired and io.printed() == text.bytes
+          is_reported_as(repaired, reported, job.short) and io.printed() == text.bytes
         }
     }
   }
+}
+
+spec fn is_reported_as(repaired: Repair, reported: Repair, is_short: Bool) -> Bool {
+  if not is_short { return reported == repaired }
+  reported == Repair { ..repaired, moves: reported.moves }
+    and joins.is_joining_of(reported.moves, repaired.moves)
 }
 
 spec fn has_no_repair(job: RepairJob) -> Bool {

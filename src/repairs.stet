@@ -26,7 +26,7 @@ spec fn follows(table: Table, routing: Routing) -> Bool {
 }
 
 // Whether these list exactly the fruit that moved, once each, with its old outlet and its new one.
-spec fn are_moves_between(moves: [Move], before: Table, after: Table) -> Bool {
+pub spec fn are_moves_between(moves: [Move], before: Table, after: Table) -> Bool {
   (every move in moves { move.from != move.to and is_true_of(move, before, after) })
     and every fruit: Fruit {
       if meets(fruit, whole_scales) and before.outlet_for(fruit) != after.outlet_for(fruit) {
