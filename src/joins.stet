@@ -1,6 +1,5 @@
 // Joins a repair's moves into fewer, larger ones that list the same fruit.
 import ./measures { Fruit, Limits, Measure, Range, meets, whole_scales }
-import ./pieces { lowest }
 import ./repairs { Move, are_moves_between }
 import ./tables { Outlet, Table }
 
@@ -57,22 +56,13 @@ pub proof fn stays_exact(short: [Move], long: [Move], before: Table, after: Tabl
         and move.to == after.outlet_for(fruit)
     }
   } by {
-    prove times_listed(short, move.from, move.to, fruit) > 0
     prove times_listed(long, move.from, move.to, fruit) > 0
   }
 
-  prove every move in short { move.from != move.to } by {
-    prove meets(lowest(move.piece), move.piece)
-  }
+  prove every move in short { move.from != move.to }
 
   prove every fruit: Fruit {
     short.count(move => meets(fruit, move.piece)) == long.count(move => meets(fruit, move.piece))
-  } by {
-    source = before.outlet_for(fruit)
-    target = after.outlet_for(fruit)
-    prove short.count(move => meets(fruit, move.piece))
-      == times_listed(short, source, target, fruit)
-    prove long.count(move => meets(fruit, move.piece)) == times_listed(long, source, target, fruit)
   }
 }
 
