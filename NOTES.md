@@ -42,7 +42,6 @@
 - If both files are wrong, `check` and `repair` name the requirements.
 - `repair` treats outlet 0, the end of the belt, like any other: it can have a line, be a fallback or
   be left with no fruit.
-- Lines under a "Moved" heading go by their lowest weight, then color, then blemish, with `--short`
-  or without it. They're never grouped by rule.
+- Lines under a "Moved" heading are never grouped by rule.
 - `--short` joins bands along one measure at a time, in whichever order of the measures leaves that
   heading the fewest lines. In a tie, it joins blemish first, then color, then weight.
