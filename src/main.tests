@@ -241,6 +241,30 @@ test "a comment can't hide the requirement or the rule after a stray line break"
   })
 }
 
+test "a requirement that's joined onto a comment is refused" with scenarios {
+  command = each("check navels.tbl in", "repair navels.tbl in new 3")
+  with_navels(() => {
+    write_file("in", "outlet 2: color at least 60 # second gradeoutlet 1: weight at least 170 g\n")
+    expect run_command(command) == refused(2, "in: line 1: a comment may hide a requirement")
+    expect read_file_bytes("new") is none
+  })
+}
+
+test "a comment may name an outlet, or be a whole requirement, or follow a rule" with scenarios {
+  verdict = "Outlet 2 requires color at least 60\nOK: no unacceptable fruit in its 7 bands.\n"
+  with_navels(() => {
+    write_file(
+      "buyer",
+      "# outlet 1: weight at least 170 g\noutlet 2: color at least 60 # as at outlet 1, but paler\n",
+    )
+    expect run_command("check navels.tbl buyer") == CommandResult { stdout: verdict }
+
+    write_file("in", navels.replace("# juice", "# was outlet 7: any fruit"))
+    expect run_command("compile in out") == CommandResult {}
+    expect read_file_bytes("out") == read_file_bytes("navels.tbl")
+  })
+}
+
 test "check leaves the files that it reads alone" with scenarios {
   with_navels(() => {
     write_file("buyer", buyer)
