@@ -22,6 +22,7 @@
 13. A repair that's refused saves nothing, and no change is printed until the table is saved.
 14. The saved table is the same, byte for byte, with `--short` or without it.
 15. No heading has more lines with `--short` than without it.
+16. A requirement that's joined onto the words of a comment is never silently ignored.
 
 ## Other rules that a user would notice
 - A weight or a color on an edge is in the band above, and a blemish on an edge is in the band below.
@@ -39,6 +40,9 @@
 - A table with bytes after its checksum is refused, since no rules could reproduce it.
 - Rules and requirements are UTF-8, in lower case, and may have CR LF and a byte-order mark.
   Any other break inside a line, such as a lone CR, is refused, since a comment would run on past it.
+- In a comment, "outlet" counts only in lower case, and its number is any run of digits, even over 15.
+  White space there includes no-break spaces, zero-width ones and a byte-order mark.
+- A comment that may hide a requirement is named before its own line's other mistakes.
 - If both files are wrong, `check` and `repair` name the requirements.
 - `repair` treats outlet 0, the end of the belt, like any other: it can have a line, be a fallback or
   be left with no fruit.

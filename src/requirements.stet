@@ -16,6 +16,7 @@ pub table Mistake | message: Str {
   bad_color       | "expected a whole color, from 0 to 100"
   bad_blemish     | "expected a percentage from 0% to 100%, with at most one decimal place"
   impossible      | "no fruit can meet these limits"
+  hiding_comment  | "a comment may hide a requirement"
 }
 
 pub data BadLine { number: Int, mistake: Mistake }
@@ -75,6 +76,8 @@ pub fn parse(text: Str) -> List<Requirement> {
 
   var parsed = List<Requirement>()
   for index, line in text.lines() {
+    if may_hide_requirement(line) { fail BadLine { number: index + 1, mistake: :hiding_comment } }
+
     content = line.cut('#').0
     if content.is_blank() { continue }
 
@@ -87,6 +90,29 @@ pub fn parse(text: Str) -> List<Requirement> {
   }
 
   parsed
+}
+
+// Joining two files puts the second's first line in a comment, if the first ends in one with no
+// line end. A line that's commented out on purpose has only # signs and white space before it.
+fn may_hide_requirement(line: Str) -> Bool {
+  (content, some(comment)) = line.cut('#') else return false
+  parts = comment.split_text("outlet")
+  is_commented_out = content.is_blank() and parts[0].replace("#", "").is_blank()
+  for at, after_outlet in parts[1..] {
+    if at == 0 and is_commented_out { continue }
+    if starts_with_number_and_colon(after_outlet) { return true }
+  }
+
+  false
+}
+
+const decimal_digits = ascii_set("0123456789")
+
+// This is looser than `parse_outlet`, so that a mistyped requirement isn't hidden either.
+fn starts_with_number_and_colon(text: Str) -> Bool {
+  (head, some(_)) = text.cut(':') else return false
+  start = head.find_in(decimal_digits) else return false
+  head[..start].is_blank() and head[head.skip(start, decimal_digits)..].is_blank()
 }
 
 fn parse_line(line: Str) -> Requirement {
