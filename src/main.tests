@@ -241,6 +241,21 @@ test "a comment can't hide the requirement or the rule after a stray line break"
   })
 }
 
+fn refused_as_cut(file: Str, line_number: Int) -> CommandResult {
+  refused(2, "{file}: line {line_number}: no line end. If the file is whole, add one")
+}
+
+test "requirements or rules that were cut inside a line are refused" with scenarios {
+  with_navels(() => {
+    write_file("buyer", "outlet 2: color at least 8")
+    write_file("cut.rules", navels.cut_text(" and under 300 g").0)
+    expect run_command("check navels.tbl buyer") == refused_as_cut("buyer", 1)
+    expect run_command("repair navels.tbl buyer new 3") == refused_as_cut("buyer", 1)
+    expect run_command("compile cut.rules new") == refused_as_cut("cut.rules", 8)
+    expect read_file_bytes("new") is none
+  })
+}
+
 test "a requirement that's joined onto a comment is refused" with scenarios {
   command = each("check navels.tbl in", "repair navels.tbl in new 3")
   with_navels(() => {
