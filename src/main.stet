@@ -57,6 +57,9 @@ fn read_text(file: cli.File) -> Text {
     }
   }
 
+  // A file that was cut inside a line is never accepted.
+  claim if succeeds { result.is_empty() or result.bytes.last() == '\n' }
+
   text = io.read_text(file.path()) catch e { fail Failure.bad_input("{e.unquoted()}") }
   if line_ends.first_stray_break(text) is some(number) {
     fail Failure.bad_input("{file}: line {number}: lines must end with LF or CR LF")

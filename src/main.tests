@@ -256,6 +256,56 @@ test "requirements or rules that were cut inside a line are refused" with scenar
   })
 }
 
+// This is good as requirements, and as rules too once it has edges.
+const two_lines =
+  "outlet 2: color at least 80 # café ☕\r\n\n  # 🍊\noutlet 1: weight under 120 g\n"
+
+test "wherever a file is cut inside a line, that line is named" with scenarios {
+  edges = "weight edges: 120 g\ncolor edges: 8, 80\nblemish edges: none\n"
+  (command, whole) = each(
+    ("check navels.tbl in", two_lines),
+    ("repair navels.tbl in new 3", two_lines),
+    ("compile in new", edges + two_lines),
+  )
+
+  with_navels(() => {
+    var line_number = 1
+    for at, byte in whole.bytes {
+      if byte == '\n' {
+        line_number += 1
+        continue
+      }
+
+      write_file("in", whole.bytes[..=at])
+      expect run_command(command) == refused_as_cut("in", line_number)
+    }
+
+    expect read_file_bytes("new") is none
+    write_file("in", whole)
+    expect run_command(command).stderr == ""
+  })
+}
+
+test "a missing line end is named after a stray break, and before other mistakes" with scenarios {
+  command = each("check no.tbl in", "repair no.tbl in new 3", "compile in new")
+  with_tool(() => {
+    write_file("in", "\u{feff}wrong # see outlet 1: above\n\n ")
+    expect run_command(command) == refused_as_cut("in", 3)
+    write_file("in", "wrong\none\rtwo\nthree")
+    expect run_command(command) == refused(2, "in: line 2: lines must end with LF or CR LF")
+  })
+}
+
+test "an empty file has no line to end" with scenarios {
+  no_edges = "expected the weight edges, color edges and blemish edges, in that order"
+  with_navels(() => {
+    write_file("in", each("", "\u{feff}"))
+    expect run_command("check navels.tbl in") == refused(2, "in: it has no requirements")
+    expect run_command("repair navels.tbl in new 3") == refused(2, "in: it has no requirements")
+    expect run_command("compile in new") == refused(2, "in: line 1: {no_edges}")
+  })
+}
+
 test "a requirement that's joined onto a comment is refused" with scenarios {
   command = each("check navels.tbl in", "repair navels.tbl in new 3")
   with_navels(() => {
