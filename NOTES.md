@@ -1,9 +1,9 @@
 # Notes
 
 ## Open questions
-- **Is more than one line under a heading all right with `--short`?** If a heading's bands form an L
-  or have a gap, one line from their lowest readings to their highest would list fruit that didn't
-  move, or that went elsewhere, against rule 12. So such a heading keeps several lines.
+- **Should "no line end" come before "it isn't UTF-8 text"?** It does for a file that was cut inside a
+  character. Any other file that isn't UTF-8, such as UTF-16 or a table, is still told so first, since
+  its lines can't be counted and adding a line end wouldn't help.
 
 ## Rules that must always hold
 1. The recovered rules compile to exactly the table that I started with.
@@ -23,6 +23,7 @@
 14. The saved table is the same, byte for byte, with `--short` or without it.
 15. No heading has more lines with `--short` than without it.
 16. A requirement that's joined onto the words of a comment is never silently ignored.
+17. Rules or requirements that are cut inside a line are never accepted.
 
 ## Other rules that a user would notice
 - A weight or a color on an edge is in the band above, and a blemish on an edge is in the band below.
@@ -40,6 +41,8 @@
 - A table with bytes after its checksum is refused, since no rules could reproduce it.
 - Rules and requirements are UTF-8, in lower case, and may have CR LF and a byte-order mark.
   Any other break inside a line, such as a lone CR, is refused, since a comment would run on past it.
+- A stray break is named first, then a missing line end, and then the first line with a mistake.
+- A file with only a byte-order mark counts as empty.
 - In a comment, "outlet" counts only in lower case, and its number is any run of digits, even over 15.
   White space there includes no-break spaces, zero-width ones and a byte-order mark.
 - A comment that may hide a requirement is named before its own line's other mistakes.

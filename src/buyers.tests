@@ -68,7 +68,7 @@ pub fn random_buyer(seed: u32, marks: ByMeasure<List<Reading>>) -> Buyer {
     lines.push(line)
   }
 
-  Buyer { lines, text: text + pick(edit rng, ["", "\n", "\r\n\r\n"]) }
+  Buyer { lines, text: text + pick(edit rng, ["\n", "\r\n", "\r\n\r\n"]) }
 }
 
 // A line has up to eight conditions, of up to four limits each. Some fruit can meet them all.

@@ -52,20 +52,33 @@ data Recovered { table: Table, rules: List<Rule>, text: Text }
 // Editors on Windows may begin a file with a byte-order mark.
 fn read_text(file: cli.File) -> Text {
   claim if succeeds {
-    any io.read_text(path) returned contents {
-      path == file.path() and result == contents.trim_prefix("\u{feff}")
+    any io.read(path) returned contents {
+      path == file.path()
+        and contents.utf8() is some(whole)
+        and result == whole.trim_prefix("\u{feff}")
     }
   }
 
   // A file that was cut inside a line is never accepted.
   claim if succeeds { result.is_empty() or result.bytes.last() == '\n' }
 
-  text = io.read_text(file.path()) catch e { fail Failure.bad_input("{e.unquoted()}") }
-  if line_ends.first_stray_break(text) is some(number) {
+  contents = io.read(file.path()) catch e { fail Failure.bad_input("{e.unquoted()}") }
+
+  // A file that was cut inside a character is refused for the cut, and not for its encoding.
+  decoded = contents.trim_partial_char().utf8()
+    else fail Failure.bad_input(io.error(file.path(), :not_utf8).unquoted())
+
+  if line_ends.first_stray_break(decoded) is some(number) {
     fail Failure.bad_input("{file}: line {number}: lines must end with LF or CR LF")
   }
 
-  text.trim_prefix("\u{feff}")
+  text = decoded.trim_prefix("\u{feff}")
+  if decoded.size < contents.size or not (text.is_empty() or text.ends_with("\n")) {
+    number = text.count("\n") + 1
+    fail Failure.bad_input("{file}: line {number}: no line end. If the file is whole, add one")
+  }
+
+  text
 }
 
 // Returns a file's bytes, and the table that they hold.
@@ -289,7 +302,7 @@ spec fn is_done(command: Command, exit_code: Int) -> Bool {
 
 fn run(command: Command) -> u8 {
   claim if succeeds { is_done(command, result) }
-  claim if io.read failed or io.read_text failed { fails Failure.bad_input(_) }
+  claim if io.read failed or read_text failed { fails Failure.bad_input(_) }
   claim if tables.read failed or requirements.parse failed { fails Failure.bad_input(_) }
 
   match command {
@@ -309,7 +322,7 @@ fn run_command_line() -> u8 {
     if succeeds { is_done(command, result) }
   }
 
-  claim if io.read failed or io.read_text failed { fails Failure.bad_input(_) }
+  claim if io.read failed or read_text failed { fails Failure.bad_input(_) }
   claim if tables.read failed or requirements.parse failed { fails Failure.bad_input(_) }
 
   command = cli.read<Command>("outlets", prints_help: false) catch e {
@@ -327,10 +340,14 @@ fn report_error(exit_code: u8, message: Str) -> u8 {
 
 fn main() -> u8 {
   // The only way to write a file is one that can't replace another.
-  claim never uses files except [io.read, io.read_text, io.save_new]
+  claim never uses files except [io.read, io.save_new]
 
   // Reading a table stops at the size of the largest one, however long the file is.
-  claim before io.read(_, most_bytes) { most_bytes == tables.max_bytes }
+  claim before tables.read(packed) {
+    any io.read(_, most_bytes) returned contents {
+      contents == packed and most_bytes == tables.max_bytes
+    }
+  }
 
   // All output goes through `print`, and the exit code is always main's result, so the claims below
   // can't be bypassed. Unless it's told not to, cli.read prints the help and quits by itself.
@@ -344,7 +361,7 @@ fn main() -> u8 {
 
   // An input that's refused never passes.
   claim every cli.read<Command> failed e { e.reason is :help or result == 2 }
-  claim if io.read failed or io.read_text failed { result == 2 }
+  claim if io.read failed or read_text failed { result == 2 }
   claim if tables.read failed or requirements.parse failed { result == 2 }
   claim if repairs.repair failed { result == 1 }
 

@@ -377,6 +377,7 @@ fn with_strict_buyer(scene: fn()) {
       """
         outlet 1: weight at least 170 g, blemish under 1.5%
         outlet 2: weight at least 100 g and at most 250 g, color at least 60
+
         """,
     )
 
@@ -454,9 +455,9 @@ test "repair gives the first failure that applies, and saves nothing" with scena
   with_tool(() => {
     if existing is some(text) { write_file("new", text) }
     expect run_command("repair t buyer new 0") == refused(2, "buyer: no such file or folder")
-    write_file("buyer", "# to be agreed")
+    write_file("buyer", "# to be agreed\n")
     expect run_command("repair t buyer new 0") == refused(2, "buyer: it has no requirements")
-    write_file("buyer", "outlet 0: weight under 500 g")
+    write_file("buyer", "outlet 0: weight under 500 g\n")
     expect run_command("repair t buyer new 0") == refused(2, "t: no such file or folder")
     write_file("t", full_table(stripes))
     expect run_command("repair t buyer new 0")
