@@ -449,6 +449,42 @@ test "repair names the edges that it drops, and the outlets that it empties" wit
   })
 }
 
+test "repair points out a mistyped outlet, even if no fruit moved" with scenarios {
+  with_navels(() => {
+    write_file("buyer", "outlet 11: weight at least 170 g\n")
+    expect run_command("repair {each("", "--short")} navels.tbl buyer new 2")
+      == CommandResult { stdout: "No fruit moved.\nOutlet 11 has a line, but gets no fruit.\n" }
+    expect read_file_bytes("new") == read_file_bytes("navels.tbl")
+  })
+}
+
+// Outlet 1 loses its fruit, and outlet 12 gets its first.
+test "repair ends with the buyer's outlets that get no fruit in either table" with scenarios {
+  wanted = """
+    outlet 13: color at least 50
+    outlet 1: weight at least 300 g
+    outlet 12: weight at least 220 g
+    outlet 4: blemish at most 1.0%
+
+    """
+  changes = """
+    Moved from outlet 1 to outlet 3:
+      weight 160 g to 219 g, color 75 to 100, blemish 0.0% to 2.0%
+    Moved from outlet 1 to outlet 12:
+      weight 220 g to 299 g, color 75 to 100, blemish 0.0% to 2.0%
+    Outlet 1 now gets no fruit.
+    Outlet 4 has a line, but gets no fruit.
+    Outlet 13 has a line, but gets no fruit.
+
+    """
+
+  with_navels(() => {
+    write_file("buyer", wanted)
+    expect run_command("repair {each("", "--short")} navels.tbl buyer ./2 12 3")
+      == CommandResult { stdout: changes }
+  })
+}
+
 test "repair gives the first failure that applies, and saves nothing" with scenarios {
   existing: Text? = each(none, "the only copy")
   stripes = List.filled_by(31, at => "outlet {1 + at % 2}: weight under {60 + 10 * at} g")
