@@ -717,8 +717,16 @@ fn repair_against_model(packed: [u8], seed: u32) {
     saved = read_file_bytes("new") else panic("nothing was saved")
     expect edges_in(saved) == expected.edges
     expect old_outlets(saved, expected.outlets.keys()) == expected.outlets.values()
-    expect (saved == packed) == (expected.text == "No fruit moved.\n")
-    expect run_command("check new buyer").exit_code == 0
+    expect (saved == packed) == expected.text.starts_with("No fruit moved.\n")
+
+    // Each of the buyer's outlets is named once if `check` finds it without fruit, or else not at
+    // all.
+    checked = run_command("check new buyer")
+    expect checked.exit_code == 0
+    for line in drawn.lines {
+      gets_none = checked.stdout.contains("Outlet {line.outlet} requires {line.wording}\nOK, but ")
+      expect ran.stdout.count("Outlet {line.outlet} ") == if gets_none { 1 } else { 0 }
+    }
   })
 }
 

@@ -44,8 +44,9 @@ pub fn expected_repair(packed: [u8], buyer: Buyer, fallbacks: [u8]) -> Expected 
   }
 
   changes = added + dropped + moved_lines(cuts, before, after) + emptied_lines(before, after)
+  unfed = unfed_lines(buyer, before, after)
   Expected {
-    text: if before == after { "No fruit moved.\n" } else { changes },
+    text: (if before == after { "No fruit moved.\n" } else { changes }) + unfed,
     edges,
     outlets: after,
   }
@@ -155,4 +156,10 @@ pub fn band_line(band: Limits) -> Text {
 fn emptied_lines(before: Outlets, after: Outlets) -> Text {
   emptied = Set.of(before.values()).difference(Set.of(after.values())).keys().sorted()
   emptied.map(outlet => "Outlet {outlet} now gets no fruit.\n").join("")
+}
+
+fn unfed_lines(buyer: Buyer, before: Outlets, after: Outlets) -> Text {
+  fed = Set.of(before.values() + after.values())
+  unfed = buyer.lines.map(line => line.outlet).filter(outlet => not fed.has(outlet)).sorted()
+  unfed.map(outlet => "Outlet {outlet} has a line, but gets no fruit.\n").join("")
 }
