@@ -24,6 +24,7 @@
 15. No heading has more lines with `--short` than without it.
 16. A requirement that's joined onto the words of a comment is never silently ignored.
 17. Rules or requirements that are cut inside a line are never accepted.
+18. A repair that succeeds names, once each, all the buyer's outlets that the new table sends no fruit.
 
 ## Other rules that a user would notice
 - A weight or a color on an edge is in the band above, and a blemish on an edge is in the band below.

@@ -4,6 +4,12 @@ import ./repairs { Repair }
 import ./report { band_text }
 
 pub fn write(repair: Repair) -> Text {
+  var text = changes(repair)
+  for outlet in repair.never_fed { text.add("Outlet {outlet} has a line, but gets no fruit.\n") }
+  text
+}
+
+fn changes(repair: Repair) -> Text {
   if repair.moves.is_empty() { return "No fruit moved.\n" }
 
   var text = ""

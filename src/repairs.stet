@@ -9,12 +9,14 @@ import ./tables { Axes, Outlet, Table }
 
 pub data Move { from: Outlet, to: Outlet, piece: Limits }
 
-// `emptied` has the outlets that had fruit, and now have none.
+// `emptied` has the outlets that had fruit, and now have none. `never_fed` has the buyer's outlets
+// that get no fruit from either table.
 pub data Repair {
   table: Table,
   edges: ByMeasure<EdgePlan>,
   moves: List<Move>,
   emptied: List<Outlet>,
+  never_fed: List<Outlet>,
 }
 
 pub data Stranded { fruit: Fruit }
@@ -51,6 +53,15 @@ spec fn are_emptied(outlets: [Outlet], before: Table, after: Table) -> Bool {
   }
 }
 
+spec fn are_never_fed(outlets: [Outlet], routing: Routing, after: Table) -> Bool {
+  every outlet: Outlet {
+    outlets.has(outlet)
+      == ((any requirement in routing.wanted { requirement.outlet == outlet })
+        and not gets_fruit(outlet, routing.table)
+        and not gets_fruit(outlet, after))
+  }
+}
+
 spec fn gets_fruit(outlet: Outlet, table: Table) -> Bool {
   opaque
 
@@ -64,6 +75,16 @@ pub fn repair(routing: Routing) -> Repair {
   claim if succeeds { audit.meets_all(result.table, routing.wanted) }
   claim if succeeds { are_moves_between(result.moves, routing.table, result.table) }
   claim if succeeds { are_emptied(result.emptied, routing.table, result.table) }
+  claim if succeeds { are_never_fed(result.never_fed, routing, result.table) }
+
+  // No buyer is left without fruit unnoticed, and none is named twice.
+  claim if succeeds {
+    every requirement in routing.wanted {
+      (result.emptied + result.never_fed).count(outlet => outlet == requirement.outlet)
+        == if gets_fruit(requirement.outlet, result.table) { 0 } else { 1 }
+    }
+  }
+
   claim if succeeds {
     every measure: Measure {
       result.edges.get(measure) == edge_plans.plan(routing, measure)
@@ -91,6 +112,7 @@ pub fn repair(routing: Routing) -> Repair {
     edges: ByMeasure { weight, color, blemish },
     moves: by_outlets(moves_between(routing.table, table, all_edges)),
     emptied: emptied_outlets(routing.table, table),
+    never_fed: never_fed_outlets(routing, table),
   }
 }
 
@@ -207,12 +229,28 @@ fn move_of(before: Table, after: Table, piece: Limits) -> Move {
   Move { from: before.outlet_for(lowest(piece)), to: after.outlet_for(lowest(piece)), piece }
 }
 
+spec fn has_no_repeats(outlets: [Outlet]) -> Bool {
+  every outlet: Outlet { outlets.count(one => one == outlet) <= 1 }
+}
+
 fn emptied_outlets(before: Table, after: Table) -> List<Outlet> {
-  claim are_emptied(result, before, after)
+  claim are_emptied(result, before, after), has_no_repeats(result)
 
   List
     .filled_by(16, outlet => Outlet(outlet))
     .filter(outlet => feeds(before, outlet) and not feeds(after, outlet))
+}
+
+fn never_fed_outlets(routing: Routing, after: Table) -> List<Outlet> {
+  claim are_never_fed(result, routing, after), has_no_repeats(result)
+
+  List
+    .filled_by(16, outlet => Outlet(outlet))
+    .filter(
+      outlet => routing.wanted.any(requirement => requirement.outlet == outlet)
+        and not feeds(routing.table, outlet)
+        and not feeds(after, outlet)
+    )
 }
 
 fn feeds(table: Table, outlet: Outlet) -> Bool {
