@@ -526,6 +526,27 @@ test "fallbacks that are missing, repeated or out of range are refused first" wi
   })
 }
 
+const no_new_table = "NEW_TABLE is missing, or looks like a fallback. Put ./ before such a name"
+
+test "a forgotten NEW_TABLE isn't filled by the best fallback" with scenarios {
+  with_navels(() => {
+    write_file("buyer", buyer)
+    expect run_command("repair navels.tbl buyer 2 3") == refused(2, "{no_new_table} (see --help)")
+    expect read_file_bytes("2") is none
+  })
+}
+
+test "a table can still have a number in its name" with scenarios {
+  name = each("./2", "2.tbl", "2027")
+  with_navels(() => {
+    write_file("buyer", buyer)
+    expect run_command("repair navels.tbl buyer {name} 2 3").exit_code == 0
+    expect run_command("check {name} buyer").exit_code == 0
+    expect run_command("compile navels.rules 3") == CommandResult {}
+    expect read_file_bytes("3") == read_file_bytes("navels.tbl")
+  })
+}
+
 test "repair prints no changes if it can't save, and never overwrites a table" with scenarios {
   with_strict_buyer(() => {
     expect run_command("repair navels.tbl buyer navels.tbl 2 3")
