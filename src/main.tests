@@ -536,6 +536,23 @@ test "a forgotten NEW_TABLE isn't filled by the best fallback" with scenarios {
   })
 }
 
+test "no argument can be both a fallback and a NEW_TABLE, and each is one of them" with scenarios {
+  spellings = List.filled_by(18, number => "{number}") + ["256", "2.0", "0x2", "1_0", "two", "٢"]
+  prefix = each("", "0", "00000000000000000000", "+", "+0", "-")
+  refusal = refused(2, "{no_new_table} (see --help)")
+  success = CommandResult { stdout: "No fruit moved.\n" }
+  with_navels(() => {
+    write_file("buyer", easy_buyer)
+    for at, spelling in spellings {
+      word = prefix + spelling
+      is_fallback = run_command("repair -- navels.tbl buyer new{at} {word}").exit_code == 0
+      as_name = run_command("repair -- navels.tbl buyer {word} 3")
+      expect as_name == if is_fallback { refusal } else { success }
+      expect (read_file_bytes(word) is none) == is_fallback
+    }
+  })
+}
+
 test "a table can still have a number in its name" with scenarios {
   name = each("./2", "2.tbl", "2027")
   with_navels(() => {
