@@ -32,7 +32,10 @@ data RepairJob {
   new_table: cli.File,
   fallbacks: Fallbacks,  // outlets from 0 to 15 for the fruit that must move, best first
   short: Bool,           // join the bands that moved into fewer lines
-} where Set.of(fallbacks).size == fallbacks.size, "a fallback is repeated"
+}
+  where Set.of(fallbacks).size == fallbacks.size, "a fallback is repeated",
+    not is_fallback(new_table.text()),
+    "NEW_TABLE is missing, or looks like a fallback. Put ./ before such a name"
 
 RepairJob is cli.Cli {
   table as "TABLE",
@@ -44,6 +47,10 @@ RepairJob is cli.Cli {
 // As an Outlet, a number such as -1 would be refused with a byte's range of 0 to 255.
 type Fallback = Int where 0 <= it <= 15
 type Fallbacks = List<Fallback> where it.size > 0
+
+fn is_fallback(argument: Str) -> Bool {
+  argument.to_int() is some(number) and Fallback.of(number) is not none
+}
 
 type Failure = bad_input(Text) | write_failed(Text) | not_recompiled(Text)
 
