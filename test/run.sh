@@ -43,3 +43,16 @@ expect_exit 0 "$PROGRAM" check repaired.tbl strict.txt
 expect_exit 3 without_output "$PROGRAM" repair navels.tbl strict.txt unreported.tbl 2 3
 grep -q '^outlets: the output is incomplete: ' err
 cmp repaired.tbl unreported.tbl
+
+# A sandbox that can't start stops the program before main, with the exit code of a wrong input.
+# README.md tells a script to go by how the message begins.
+expect_exit 2 "$PROGRAM" rules easy.txt
+grep -q '^outlets: ' err
+cp "$PROGRAM" alone
+for command in 'rules navels.tbl' 'check navels.tbl easy.txt' 'compile recovered.rules unsaved.tbl' \
+  'repair navels.tbl easy.txt unsaved.tbl 2' '--help'; do
+  expect_exit 2 ./alone $command
+  head -n 1 err | grep -q '^stopped: '
+  test ! -s out
+  test ! -e unsaved.tbl
+done
