@@ -130,6 +130,15 @@ changes = repair("checkers", "halved", [0])
 assert len(changes[1:-1]) == 32**3 // 2
 assert short_bands("checkers", "halved", [0], changes) == changes[1:-1]
 
+# Requirements have no size limit. This comment names an outlet a million times, and hides none.
+with open("limits", "w") as file:
+    file.writelines(f"outlet {outlet}: color at least 0\n" for outlet in reversed(range(16)))
+    file.write("#" * 10**6 + " outlet 1" * 10**6 + ", as agreed:\n")
+
+assert repair("uniform", "same", [0]) == ["No fruit moved."] + [
+    f"Outlet {outlet} has a line, but gets no fruit." for outlet in range(16) if outlet != 1
+]
+
 # These rules are far more than a pipe holds, so a reader that leaves early cuts them short.
 with subprocess.Popen(
     [os.environ["PROGRAM"], "rules", "checkers"], stdout=subprocess.PIPE, stderr=subprocess.PIPE
