@@ -5,20 +5,11 @@ import server/scenarios {
   write_file,
 }
 import ./buyers { random_buyer }
+import ./commands/fixtures { easy_buyer, export_buyer, navels, refused, with_navels, with_tool }
 import ./plain_repair { expected_repair }
 import ./plain_report { edges_in, expected_report }
 import ./samples { crowded_table, old_outlets, random_rules, random_table, sealed }
 import ./short_lists { check_short_list }
-
-const navels: Str = embed "../examples/navels.rules"
-
-fn with_tool(scene: fn()) {
-  scenarios.run(main, autostart: false, files: [("navels.rules", navels)], scene)
-}
-
-fn refused(exit_code: u8, message: Str) -> CommandResult {
-  CommandResult { exit_code, stderr: "outlets: {message}\n" }
-}
 
 test "the help is for the command that was given" with scenarios {
   overview = """
@@ -48,122 +39,6 @@ test "the help is for the command that was given" with scenarios {
   })
 }
 
-test "compile saves the old compiler's table" with scenarios {
-  with_tool(() => {
-    write_file("in", each(navels, "\u{feff}{navels}"))
-    expect run_command("compile in out") == CommandResult {}
-    expect read_file_bytes("out") == Legacy.compile(navels)
-  })
-}
-
-test "compile saves nothing if the rules are missing or wrong" with scenarios {
-  with_tool(() => {
-    expect run_command("compile in out") == refused(2, "in: no such file or folder")
-    write_file("in", "{navels}outlet 4: color over 50\n")
-    expect run_command("compile in out")
-      == refused(2, "in: line 11: the limit isn't between two bands")
-    expect read_file("out") is none
-  })
-}
-
-test "compile never overwrites a table" with scenarios {
-  with_tool(() => {
-    write_file("out", "the only copy")
-    expect run_command("compile navels.rules out") == refused(3, "out: it already exists")
-    expect read_file("out") == "the only copy"
-  })
-}
-
-test "two compiles at once act as if one ran after the other" with scenarios {
-  with_tool(() => {
-    write_file("other.rules", "{navels}outlet 4: any fruit\n")
-    check_concurrent("compile navels.rules out", "compile other.rules out")
-  })
-}
-
-test "whatever fails, compile leaves a whole table or none" with scenarios {
-  with_tool(() => check_all_or_nothing("compile navels.rules out", reads: ["rules out"]))
-}
-
-fn with_navels(scene: fn()) {
-  with_tool(() => {
-    expect run_command("compile navels.rules navels.tbl") == CommandResult {}
-    scene()
-  })
-}
-
-test "the rules that are printed compile to the same file" with scenarios {
-  with_navels(() => {
-    printed = run_command("rules navels.tbl")
-    expect printed.exit_code == 0 and printed.stderr == ""
-    write_file("recovered.rules", printed.stdout)
-    expect run_command("compile recovered.rules again.tbl") == CommandResult {}
-    expect read_file_bytes("again.tbl") == read_file_bytes("navels.tbl")
-  })
-}
-
-// Every table meets this, so only a refusal keeps `check` from exiting with 0.
-const easy_buyer = "outlet 1: color at least 0\n"
-
-test "a table that's missing or damaged gives no rules, report or repair" with scenarios {
-  command = each("rules t", "check t buyer", "repair t buyer new 0")
-  whole = samples.eight_cells()
-  damaged: List<(List<u8>, Str)> = [
-    ([], "it isn't a grader table"),
-    (copy navels.bytes, "it isn't a grader table"),
-    (copy Legacy.compile(navels)[..40], "its size doesn't match its bands"),
-    (whole + [0], "its size doesn't match its bands"),
-    (concat([whole[..13], [0x22], whole[14..]]), "its checksum is wrong"),
-    (
-      sealed(concat(["CGT1", [0, 1, 0, 0, 101, 0x12]])),
-      "its edges are out of order, off the scale or too many",
-    ),
-    (sealed(concat(["CGT1", [0, 0, 0, 0x11]])), "it has an outlet after its last cell"),
-  ]
-
-  with_tool(() => {
-    write_file("buyer", easy_buyer)
-    expect run_command(command) == refused(2, "t: no such file or folder")
-    for (packed, message) in damaged {
-      write_file("t", packed)
-      expect run_command(command) == refused(2, "t: {message}")
-    }
-
-    write_file("t", whole)
-    expect run_command(command).exit_code == 0
-  })
-}
-
-test "the largest table is read, and one more byte is too many" with scenarios {
-  command = each("rules t", "check t buyer", "repair t buyer new 0")
-  var body = concat(["CGT1", [31, 31, 31]])
-  for at in 0..3 * 31 { body.put_be16(u16(1 + at % 31)) }
-  body.grow_by(32 * 32 * 32 / 2, 0x22)
-
-  with_tool(() => {
-    write_file("buyer", easy_buyer)
-    write_file("t", sealed(body))
-    expect run_command(command).exit_code == 0
-    write_file("t", sealed(body) + [0])
-    expect run_command(command) == refused(2, "t: it's larger than any table")
-  })
-}
-
-test "nothing is printed unless the old compiler makes the same table of the rules" with scenarios {
-  command = each("rules navels.tbl", "check navels.tbl buyer")
-  with_navels(() => {
-    write_file("buyer", easy_buyer)
-    Legacy.compile.answer_next(samples.eight_cells())
-    expect run_command(command) == refused(4, "the recovered rules compile to a different table")
-
-    Legacy.compile.answer_next(legacy.BadRules { line: 6, message: "expected a number" })
-    expect run_command(command)
-      == refused(4, "the old compiler refused the recovered rules: line 6: expected a number")
-  })
-}
-
-const buyer: Str = embed "../examples/buyer.txt"
-
 test "check lists the offending bands, and exits with 1" with scenarios {
   report_text = """
     Outlet 1 requires weight at least 170 g, color at least 75, blemish at most 2.0%
@@ -177,7 +52,7 @@ test "check lists the offending bands, and exits with 1" with scenarios {
     """
 
   with_navels(() => {
-    write_file("buyer", buyer)
+    write_file("buyer", export_buyer)
     expect run_command("check navels.tbl buyer")
       == CommandResult { exit_code: 1, stdout: report_text }
   })
@@ -185,7 +60,7 @@ test "check lists the offending bands, and exits with 1" with scenarios {
 
 test "check exits with 0 only if every outlet passes" with scenarios {
   with_navels(() => {
-    passing = buyer.replace("170 g", "160 g")
+    passing = export_buyer.replace("170 g", "160 g")
     write_file("buyer", "\u{feff}{passing}")
     expect run_command("check navels.tbl buyer").exit_code == 0
     write_file("buyer", passing.replace("at most 5.0%", "under 5.0%"))
@@ -218,7 +93,7 @@ test "requirements that are missing, empty or wrong don't pass" with scenarios {
     expect run_command("check navels.tbl buyer") == refused(2, "buyer: no such file or folder")
     write_file("buyer", "# to be agreed\n")
     expect run_command("check navels.tbl buyer") == refused(2, "buyer: it has no requirements")
-    write_file("buyer", "{buyer}outlet 3: size over 5\n")
+    write_file("buyer", "{export_buyer}outlet 3: size over 5\n")
     expect run_command("check navels.tbl buyer")
       == refused(2, "buyer: line 4: expected weight, color or blemish")
     write_file("buyer", concat([easy_buyer, [0xff]]))
@@ -332,9 +207,9 @@ test "a comment may name an outlet, or be a whole requirement, or follow a rule"
 
 test "check leaves the files that it reads alone" with scenarios {
   with_navels(() => {
-    write_file("buyer", buyer)
+    write_file("buyer", export_buyer)
     _ = run_command("check navels.tbl buyer")
-    expect read_file("buyer") == buyer
+    expect read_file("buyer") == export_buyer
     expect read_file_bytes("navels.tbl") == Legacy.compile(navels)
   })
 }
@@ -530,7 +405,7 @@ const no_new_table = "NEW_TABLE is missing, or looks like a fallback. Put ./ bef
 
 test "a forgotten NEW_TABLE isn't filled by the best fallback" with scenarios {
   with_navels(() => {
-    write_file("buyer", buyer)
+    write_file("buyer", export_buyer)
     expect run_command("repair navels.tbl buyer 2 3") == refused(2, "{no_new_table} (see --help)")
     expect read_file_bytes("2") is none
   })
@@ -556,7 +431,7 @@ test "no argument can be both a fallback and a NEW_TABLE, and each is one of the
 test "a table can still have a number in its name" with scenarios {
   name = each("./2", "2.tbl", "2027")
   with_navels(() => {
-    write_file("buyer", buyer)
+    write_file("buyer", export_buyer)
     expect run_command("repair navels.tbl buyer {name} 2 3").exit_code == 0
     expect run_command("check {name} buyer").exit_code == 0
     expect run_command("compile navels.rules 3") == CommandResult {}
