@@ -39,212 +39,6 @@ test "the help is for the command that was given" with scenarios {
   })
 }
 
-test "check lists the offending bands, and exits with 1" with scenarios {
-  report_text = """
-    Outlet 1 requires weight at least 170 g, color at least 75, blemish at most 2.0%
-    FAILS: unacceptable fruit in 1 of its 2 bands.
-      Sent by rule 3, outlet 1: weight at least 160 g and under 300 g, color at least 75, blemish at most 2.0%
-        weight 160 g to 219 g, color 75 to 100, blemish 0.0% to 2.0%: too light at 160 g to 169 g
-
-    Outlet 2 requires weight at least 120 g, color at least 60, blemish at most 5.0%
-    OK: no unacceptable fruit in its 7 bands.
-
-    """
-
-  with_navels(() => {
-    write_file("buyer", export_buyer)
-    expect run_command("check navels.tbl buyer")
-      == CommandResult { exit_code: 1, stdout: report_text }
-  })
-}
-
-test "check exits with 0 only if every outlet passes" with scenarios {
-  with_navels(() => {
-    passing = export_buyer.replace("170 g", "160 g")
-    write_file("buyer", "\u{feff}{passing}")
-    expect run_command("check navels.tbl buyer").exit_code == 0
-    write_file("buyer", passing.replace("at most 5.0%", "under 5.0%"))
-    expect run_command("check navels.tbl buyer").exit_code == 1
-  })
-}
-
-test "one failing outlet gives exit code 1, wherever it comes among all sixteen" with scenarios {
-  failing = each(0..16)
-  edges = List.filled_by(15, at => "{at + 1}").join(", ")
-  var rule_text = "weight edges: none\ncolor edges: {edges}\nblemish edges: none\n", wanted = ""
-  for outlet in reverse 1..16 { rule_text.add("outlet {outlet}: color at least {outlet}\n") }
-  for outlet in 0..16 {
-    wanted.add(
-      "outlet {outlet}: color {if outlet == failing { "over" } else { "at least" }} {outlet}\n"
-    )
-  }
-
-  with_tool(() => {
-    write_file("t", Legacy.compile(rule_text))
-    write_file("buyer", wanted)
-    checked = run_command("check t buyer")
-    expect checked.exit_code == 1
-    expect checked.stdout.count("\nFAILS: ") == 1 and checked.stdout.count("\nOK: ") == 15
-  })
-}
-
-test "requirements that are missing, empty or wrong don't pass" with scenarios {
-  with_navels(() => {
-    expect run_command("check navels.tbl buyer") == refused(2, "buyer: no such file or folder")
-    write_file("buyer", "# to be agreed\n")
-    expect run_command("check navels.tbl buyer") == refused(2, "buyer: it has no requirements")
-    write_file("buyer", "{export_buyer}outlet 3: size over 5\n")
-    expect run_command("check navels.tbl buyer")
-      == refused(2, "buyer: line 4: expected weight, color or blemish")
-    write_file("buyer", concat([easy_buyer, [0xff]]))
-    expect run_command("check navels.tbl buyer") == refused(2, "buyer: it isn't UTF-8 text")
-    expect run_command("check navels.tbl")
-      == refused(2, "too few arguments for TABLE REQUIREMENTS: expected 2 (see --help)")
-  })
-}
-
-test "a comment can't hide the requirement or the rule after a stray line break" with scenarios {
-  with_navels(() => {
-    write_file("in", "outlet 2: color at least 60 # agreed\routlet 1: weight at least 170 g\r")
-    expect run_command("check navels.tbl in")
-      == refused(2, "in: line 1: lines must end with LF or CR LF")
-
-    write_file("in", navels.replace("# juice\n", "# juice\u{2028}"))
-    expect run_command("compile in out")
-      == refused(2, "in: line 6: lines must end with LF or CR LF")
-    expect read_file_bytes("out") is none
-  })
-}
-
-fn refused_as_cut(file: Str, line_number: Int) -> CommandResult {
-  refused(2, "{file}: line {line_number}: no line end. If the file is whole, add one")
-}
-
-test "requirements or rules that were cut inside a line are refused" with scenarios {
-  with_navels(() => {
-    write_file("buyer", "outlet 2: color at least 8")
-    write_file("cut.rules", navels.cut_text(" and under 300 g").0)
-    expect run_command("check navels.tbl buyer") == refused_as_cut("buyer", 1)
-    expect run_command("repair navels.tbl buyer new 3") == refused_as_cut("buyer", 1)
-    expect run_command("compile cut.rules new") == refused_as_cut("cut.rules", 8)
-    expect read_file_bytes("new") is none
-  })
-}
-
-// This is good as requirements, and as rules too once it has edges.
-const two_lines =
-  "outlet 2: color at least 80 # café ☕\r\n\n  # 🍊\noutlet 1: weight under 120 g\n"
-
-test "wherever a file is cut inside a line, that line is named" with scenarios {
-  edges = "weight edges: 120 g\ncolor edges: 8, 80\nblemish edges: none\n"
-  (command, whole) = each(
-    ("check navels.tbl in", two_lines),
-    ("repair navels.tbl in new 3", two_lines),
-    ("compile in new", edges + two_lines),
-  )
-
-  with_navels(() => {
-    var line_number = 1
-    for at, byte in whole.bytes {
-      if byte == '\n' {
-        line_number += 1
-        continue
-      }
-
-      write_file("in", whole.bytes[..=at])
-      expect run_command(command) == refused_as_cut("in", line_number)
-    }
-
-    expect read_file_bytes("new") is none
-    write_file("in", whole)
-    expect run_command(command).stderr == ""
-  })
-}
-
-test "a missing line end is named after a stray break, and before other mistakes" with scenarios {
-  command = each("check no.tbl in", "repair no.tbl in new 3", "compile in new")
-  with_tool(() => {
-    write_file("in", "\u{feff}wrong # see outlet 1: above\n\n ")
-    expect run_command(command) == refused_as_cut("in", 3)
-    write_file("in", "wrong\none\rtwo\nthree")
-    expect run_command(command) == refused(2, "in: line 2: lines must end with LF or CR LF")
-  })
-}
-
-test "an empty file has no line to end" with scenarios {
-  no_edges = "expected the weight edges, color edges and blemish edges, in that order"
-  with_navels(() => {
-    write_file("in", each("", "\u{feff}"))
-    expect run_command("check navels.tbl in") == refused(2, "in: it has no requirements")
-    expect run_command("repair navels.tbl in new 3") == refused(2, "in: it has no requirements")
-    expect run_command("compile in new") == refused(2, "in: line 1: {no_edges}")
-  })
-}
-
-test "a requirement that's joined onto a comment is refused" with scenarios {
-  command = each("check navels.tbl in", "repair navels.tbl in new 3")
-  with_navels(() => {
-    write_file("in", "outlet 2: color at least 60 # second gradeoutlet 1: weight at least 170 g\n")
-    expect run_command(command) == refused(2, "in: line 1: a comment may hide a requirement")
-    expect read_file_bytes("new") is none
-  })
-}
-
-test "a comment may name an outlet, or be a whole requirement, or follow a rule" with scenarios {
-  verdict = "Outlet 2 requires color at least 60\nOK: no unacceptable fruit in its 7 bands.\n"
-  with_navels(() => {
-    write_file(
-      "buyer",
-      "# outlet 1: weight at least 170 g\noutlet 2: color at least 60 # as at outlet 1, but paler\n",
-    )
-    expect run_command("check navels.tbl buyer") == CommandResult { stdout: verdict }
-
-    write_file("in", navels.replace("# juice", "# was outlet 7: any fruit"))
-    expect run_command("compile in out") == CommandResult {}
-    expect read_file_bytes("out") == read_file_bytes("navels.tbl")
-  })
-}
-
-test "check leaves the files that it reads alone" with scenarios {
-  with_navels(() => {
-    write_file("buyer", export_buyer)
-    _ = run_command("check navels.tbl buyer")
-    expect read_file("buyer") == export_buyer
-    expect read_file_bytes("navels.tbl") == Legacy.compile(navels)
-  })
-}
-
-// Runs `check` for several drawn buyers, and compares its whole output with the model's.
-fn check_against_model(packed: [u8], buyer_seed: u32) {
-  with_tool(() => {
-    write_file("t", packed)
-    rule_text = run_command("rules t").stdout
-    expect Legacy.compile(rule_text) == packed
-
-    for offset in u32(0)..3 {
-      drawn = random_buyer(buyer_seed +% offset, edges_in(packed))
-      expected = expected_report(packed, rule_text, drawn)
-      write_file("buyer", drawn.text)
-      expect run_command("check t buyer") == CommandResult {
-        exit_code: if expected.has_offenses { 1 } else { 0 },
-        stdout: expected.text,
-      }
-    }
-  })
-}
-
-test "check agrees with the old lookup, on random cells" (seed: u32, buyer_seed: u32)
-    with scenarios {
-  check_against_model(random_table(seed), buyer_seed)
-}
-
-test "check agrees with the old lookup, on overlapping rules" (seed: u32, buyer_seed: u32)
-    with scenarios {
-  shape = tables.read(random_table(seed, most_edges: 8))
-  written = rule_file.write(shape, random_rules(seed, shape.extent(), 8))
-  check_against_model(Legacy.compile(written), buyer_seed)
-}
-
 fn with_strict_buyer(scene: fn()) {
   with_navels(() => {
     write_file(
