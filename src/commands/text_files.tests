@@ -85,6 +85,30 @@ test "a missing line end is named after a stray break, and before other mistakes
   })
 }
 
+test "a file that isn't UTF-8 is told so before its line ends are judged" with scenarios {
+  with_tool(() => {
+    write_file("in", concat(["one\rtwo\n", [0xff], "three"]))
+    expect run_command("compile in new") == refused(2, "in: it isn't UTF-8 text")
+  })
+}
+
+test "only one byte-order mark is set aside, so a break after a second is stray" with scenarios {
+  with_tool(() => {
+    write_file("in", "\u{feff}\u{feff}\r{navels}")
+    expect run_command("compile in new")
+      == refused(2, "in: line 1: lines must end with LF or CR LF")
+    write_file("in", "\u{feff}\r{navels}")
+    expect run_command("compile in new") == CommandResult {}
+  })
+}
+
+test "a line that's cut inside its first character is refused" with scenarios {
+  with_tool(() => {
+    write_file("in", concat([navels, "é".bytes[..1]]))
+    expect run_command("compile in new") == refused_as_cut("in", 11)
+  })
+}
+
 test "an empty file has no line to end" with scenarios {
   no_edges = "expected the weight edges, color edges and blemish edges, in that order"
   with_navels(() => {
