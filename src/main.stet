@@ -3,6 +3,7 @@ import cli
 import io
 import system
 import ./audit
+import ./decoding
 import ./edge_plans { TooManyEdges }
 import ./joins
 import ./legacy { Legacy }
@@ -56,7 +57,6 @@ type Failure = bad_input(Text) | write_failed(Text) | not_recompiled(Text)
 
 data Recovered { table: Table, rules: List<Rule>, text: Text }
 
-// Editors on Windows may begin a file with a byte-order mark.
 fn read_text(file: cli.File) -> Text {
   claim if succeeds {
     any io.read(path) returned contents {
@@ -70,22 +70,14 @@ fn read_text(file: cli.File) -> Text {
   claim if succeeds { result.is_empty() or result.bytes.last() == '\n' }
 
   contents = io.read(file.path()) catch e { fail Failure.bad_input("{e.unquoted()}") }
-
-  // A file that was cut inside a character is refused for the cut, and not for its encoding.
-  decoded = contents.trim_partial_char().utf8()
+  decoded = decoding.decode(contents)
     else fail Failure.bad_input(io.error(file.path(), :not_utf8).unquoted())
 
-  if line_ends.first_stray_break(decoded) is some(number) {
-    fail Failure.bad_input("{file}: line {number}: lines must end with LF or CR LF")
+  line_ends.validate(decoded) catch e {
+    fail Failure.bad_input("{file}: line {e.number}: {e.flaw.message}")
   }
 
-  text = decoded.trim_prefix("\u{feff}")
-  if decoded.size < contents.size or not (text.is_empty() or text.ends_with("\n")) {
-    number = text.count("\n") + 1
-    fail Failure.bad_input("{file}: line {number}: no line end. If the file is whole, add one")
-  }
-
-  text
+  decoded.without_byte_order_mark()
 }
 
 // Returns a file's bytes, and the table that they hold.
