@@ -53,7 +53,7 @@ fn is_fallback(argument: Str) -> Bool {
   argument.to_int() is some(number) and Fallback.of(number) is not none
 }
 
-type Failure = bad_input(Text) | write_failed(Text) | not_recompiled(Text)
+type Failure = no_repair(Text) | bad_input(Text) | write_failed(Text) | not_recompiled(Text)
 
 data Recovered { table: Table, rules: List<Rule>, text: Text }
 
@@ -139,6 +139,7 @@ fn recover_file(file: cli.File) -> Recovered {
 
 fn print(text: Str) {
   claim if succeeds { io.printed() == text.bytes }
+  claim succeeds or fails Failure.write_failed(_)
 
   io.write_stdout(text) catch e { fail Failure.write_failed("the output is incomplete: {e}") }
 }
@@ -152,6 +153,8 @@ fn read_requirements(file: cli.File) -> List<Requirement> {
     result.size > 0
       and any read_text(from) returned text { from == file and result == requirements.parse(text) }
   }
+
+  claim succeeds or fails Failure.bad_input(_)
 
   parsed = requirements.parse(read_text(file)) catch requirements.BadLine(e) {
     fail Failure.bad_input("{file}: line {e.number}: {e.mistake.message}")
@@ -261,9 +264,9 @@ spec fn has_no_repair(job: RepairJob) -> Bool {
   any repairs.repair(routing) failed _ { is_routing_of(routing, job) }
 }
 
-// Returns the exit code.
-fn repair(job: RepairJob) -> u8 {
-  claim if succeeds { is_done(:repair(job), result) }
+fn repair(job: RepairJob) {
+  claim if succeeds { has_repaired(job) }
+  claim if fails Failure.no_repair(_) { has_no_repair(job) }
   claim before io.save_new(_, _) { repairs.repair returned _ }
   claim before print(_) { io.save_new returned _ }
 
@@ -271,16 +274,15 @@ fn repair(job: RepairJob) -> u8 {
   (_, table) = read_table(job.table)
   fallbacks = job.fallbacks.map(number => Outlet(number))
   repaired = repairs.repair(Routing { table, wanted, fallbacks }) catch e {
-    return report_error(1, match e {
-      Stranded(stranded) => "no fallback accepts {repair_report.fruit_text(stranded.fruit)}"
-      TooManyEdges(crowded) => "{crowded.measure.name} needs {crowded.needed} edges"
+    fail Failure.no_repair(match e {
+      Stranded(stranded) => repair_report.stranded_text(stranded)
+      TooManyEdges(crowded) => repair_report.too_many_edges_text(crowded)
     })
   }
 
   save_table(job.new_table, tables.pack(repaired.table))
   moves = if job.short { joins.joined(repaired.moves) } else { repaired.moves }
   print(repair_report.write(Repair { ..repaired, moves }))
-  0
 }
 
 // What an exit code of 0 or 1 promises.
@@ -301,6 +303,7 @@ spec fn is_done(command: Command, exit_code: Int) -> Bool {
 
 fn run(command: Command) -> u8 {
   claim if succeeds { is_done(command, result) }
+  claim if fails Failure.no_repair(_) { is_done(command, 1) }
   claim if io.read failed or read_text failed { fails Failure.bad_input(_) }
   claim if tables.read failed or requirements.parse failed { fails Failure.bad_input(_) }
 
@@ -310,7 +313,7 @@ fn run(command: Command) -> u8 {
       return 1
     }
     :compile(rules_file, table_file) => compile(rules_file, table_file)
-    :repair(job) => return repair(job)
+    :repair(job) => repair(job)
   }
 
   0
@@ -319,6 +322,10 @@ fn run(command: Command) -> u8 {
 fn run_command_line() -> u8 {
   claim after cli.read<Command> returned command {
     if succeeds { is_done(command, result) }
+  }
+
+  claim after cli.read<Command> returned command {
+    if fails Failure.no_repair(_) { is_done(command, 1) }
   }
 
   claim if io.read failed or read_text failed { fails Failure.bad_input(_) }
@@ -370,6 +377,7 @@ fn main() -> u8 {
 
   run_command_line() catch failure {
     match failure {
+      :no_repair(message) => report_error(1, message)
       :bad_input(message) => report_error(2, message)
       :write_failed(message) => report_error(3, message)
       :not_recompiled(message) => report_error(4, message)

@@ -1,6 +1,7 @@
-// Words what a repair changed.
+// Words what a repair changed, or why there can be none.
+import ./edge_plans { TooManyEdges }
 import ./measures { Fruit, Measure, Reading }
-import ./repairs { Repair }
+import ./repairs { Repair, Stranded }
 import ./report { band_text }
 
 pub fn write(repair: Repair) -> Text {
@@ -34,6 +35,14 @@ fn edge_lines(verb: Str, measure: Measure, edges: [Reading]) -> Text {
   edges.map(edge => "{verb} {measure.name} edge {measure.amount(edge)}\n").join("")
 }
 
-pub fn fruit_text(fruit: Fruit) -> Text {
+pub fn stranded_text(stranded: Stranded) -> Text {
+  "no fallback accepts {fruit_text(stranded.fruit)}"
+}
+
+pub fn too_many_edges_text(crowded: TooManyEdges) -> Text {
+  "{crowded.measure.name} needs {crowded.needed} edges"
+}
+
+fn fruit_text(fruit: Fruit) -> Text {
   Measure.all.map(measure => "{measure.name} {measure.amount(fruit.get(measure))}").join(", ")
 }
