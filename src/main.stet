@@ -1,18 +1,18 @@
-// The command line, the files and the exit codes.
+// The command line, the four commands and their exit codes.
 import cli
 import io
 import system
 import ./audit
-import ./decoding
 import ./edge_plans { TooManyEdges }
+import ./failures { Failure }
+import ./inputs { read_requirements, read_table, read_text }
 import ./joins
 import ./legacy { Legacy }
-import ./line_ends
 import ./recovery
 import ./repair_report
 import ./repairs { Repair, Stranded }
 import ./report
-import ./requirements { Requirement }
+import ./requirements
 import ./routing { Routing }
 import ./rule_file
 import ./rules { Rule }
@@ -53,49 +53,7 @@ fn is_fallback(argument: Str) -> Bool {
   argument.to_int() is some(number) and Fallback.of(number) is not none
 }
 
-type Failure = no_repair(Text) | bad_input(Text) | write_failed(Text) | not_recompiled(Text)
-
 data Recovered { table: Table, rules: List<Rule>, text: Text }
-
-fn read_text(file: cli.File) -> Text {
-  claim if succeeds {
-    any io.read(path) returned contents {
-      path == file.path()
-        and contents.utf8() is some(whole)
-        and result == whole.trim_prefix("\u{feff}")
-    }
-  }
-
-  // A file that was cut inside a line is never accepted.
-  claim if succeeds { result.is_empty() or result.bytes.last() == '\n' }
-
-  contents = io.read(file.path()) catch e { fail Failure.bad_input("{e.unquoted()}") }
-  decoded = decoding.decode(contents)
-    else fail Failure.bad_input(io.error(file.path(), :not_utf8).unquoted())
-
-  line_ends.validate(decoded) catch e {
-    fail Failure.bad_input("{file}: line {e.number}: {e.flaw.message}")
-  }
-
-  decoded.without_byte_order_mark()
-}
-
-// Returns a file's bytes, and the table that they hold.
-fn read_table(file: cli.File) -> (List<u8>, Table) {
-  claim if succeeds {
-    any io.read(path) returned contents {
-      path == file.path() and result == (contents, tables.read(contents))
-    }
-  }
-
-  packed = io.read(file.path(), max_bytes: tables.max_bytes) catch e {
-    if e.reason is :too_large { fail Failure.bad_input("{file}: it's larger than any table") }
-    fail Failure.bad_input("{e.unquoted()}")
-  }
-
-  table = tables.read(packed) catch damage { fail Failure.bad_input("{file}: {damage.message}") }
-  (packed, table)
-}
 
 // Reads a table and recovers its rules. The old compiler has the last word on whether they're
 // right.
@@ -146,23 +104,6 @@ fn print(text: Str) {
 
 fn save_table(file: cli.File, packed: [u8]) {
   io.save_new(file.path(), packed) catch e { fail Failure.write_failed("{e.unquoted()}") }
-}
-
-fn read_requirements(file: cli.File) -> List<Requirement> {
-  claim if succeeds {
-    result.size > 0
-      and any read_text(from) returned text { from == file and result == requirements.parse(text) }
-  }
-
-  claim succeeds or fails Failure.bad_input(_)
-
-  parsed = requirements.parse(read_text(file)) catch requirements.BadLine(e) {
-    fail Failure.bad_input("{file}: line {e.number}: {e.mistake.message}")
-  }
-
-  // Every table would pass an empty file, which is more likely a mistake.
-  if parsed.is_empty() { fail Failure.bad_input("{file}: it has no requirements") }
-  parsed
 }
 
 // Whether both files were read, and `passes` says if that table meets all of those requirements.
