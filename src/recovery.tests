@@ -1,5 +1,5 @@
 import ./legacy { Legacy }
-import ./samples { random_rules, random_table }
+import ./samples { random_table, table_from_random_rules }
 import ./rule_file
 
 fn compiled(table: Table, list: [Rule]) -> List<u8> { Legacy.compile(rule_file.write(table, list)) }
@@ -18,8 +18,7 @@ test "a table of random cells is recovered exactly, with no spare rule" (seed: u
 }
 
 test "a table that was made from rules is recovered exactly, with no spare rule" (seed: u32) {
-  shape = tables.read(random_table(seed, most_edges: 8))
-  check_recovery(compiled(shape, random_rules(seed, shape.extent(), 8)))
+  check_recovery(table_from_random_rules(seed, random_table(seed, most_edges: 8)))
 }
 
 fn rule_lines(text: Str) -> List<Text> {

@@ -1,6 +1,6 @@
 import ./edge_plans { TooManyEdges }
 import ./requirements
-import ./samples { eight_cells, sealed }
+import ./samples { eight_cells, largest_table }
 
 fn repair_of(packed: [u8], buyer: Str, fallbacks: [Outlet]) -> Repair {
   repair(Routing { table: tables.read(packed), wanted: requirements.parse(buyer), fallbacks })
@@ -30,15 +30,14 @@ test "an outlet isn't emptied if it never had fruit, or gets other fruit in its 
   expect repair_of(eight_cells(), buyer, [3, 0]).emptied == [1, 8]
 }
 
-// Each measure has edges at 1 to 31, and neighboring cells feed outlets 1 and 2 in turn.
+// Neighboring cells feed outlets 1 and 2 in turn.
 fn checkers() -> List<u8> {
-  var body = concat(["CGT1", [31, 31, 31]])
-  for at in 0..3 * 31 { body.put_be16(u16(1 + at % 31)) }
+  var pairs = List<u8>()
   for row in 0..32 * 32 {
-    body.grow_by(16, if (row / 32 + row) % 2 == 0 { 0x12 } else { 0x21 })
+    pairs.grow_by(16, if (row / 32 + row) % 2 == 0 { 0x12 } else { 0x21 })
   }
 
-  sealed(body)
+  largest_table(pairs)
 }
 
 test "a stranded fruit is named first, and then the first measure that needs too many edges" {

@@ -5,7 +5,9 @@ import ./bands { Span }
 import ./grid { Block }
 import ./legacy { Legacy, Readings }
 import ./measures { Fruit, Reading }
+import ./rule_file
 import ./rules { Rule }
+import ./tables
 
 // Adds the checksum that a table ends with.
 pub fn sealed(body: [u8]) -> List<u8> {
@@ -17,6 +19,31 @@ pub fn sealed(body: [u8]) -> List<u8> {
 // Packed by hand. It has edges at 120 g, color 70 and 2.0% blemish, and outlets 1 to 8 in order.
 pub fn eight_cells() -> List<u8> {
   sealed(concat(["CGT1", [1, 1, 1], [0, 120, 0, 70, 0, 20], [0x12, 0x34, 0x56, 0x78]]))
+}
+
+// Each measure has edges at 1 to 31. `pairs` has all the cells' outlets, two to a byte.
+pub fn largest_table(pairs: [u8]) -> List<u8> {
+  var header = concat(["CGT1", [31, 31, 31]])
+  for at in 0..3 * 31 { header.put_be16(u16(1 + at % 31)) }
+  sealed(header + pairs)
+}
+
+const full_weight_edges: List<Text> = List.filled_by(31, at => "{60 + 10 * at} g")
+
+// Compiles rules for a table that has 31 weight edges, from 60 g to 360 g.
+pub fn full_table(rule_lines: [Text], color_edges: Str = "none") -> List<u8> {
+  Legacy.compile("""
+    weight edges: {full_weight_edges.join(", ")}
+    color edges: {color_edges}
+    blemish edges: none
+    {rule_lines.join("\n")}
+    """)
+}
+
+// Returns rules that need all of `full_table`'s weight edges. The bands feed outlets 1 and 2 in
+// turn, apart from the heaviest, which goes to outlet 0.
+pub fn stripes() -> List<Text> {
+  List.filled_by(31, at => "outlet {1 + at % 2}: weight under {full_weight_edges[at]}")
 }
 
 // Draws rising edges, which are often neighbors or at an end of the scale.
@@ -127,4 +154,10 @@ pub fn random_rules(seed: u32, extent: Block, count: Size) -> List<Rule> {
   }
 
   drawn
+}
+
+// Compiles eight drawn rules into a table that has the same edges as `shape`.
+pub fn table_from_random_rules(seed: u32, shape: [u8]) -> List<u8> {
+  table = tables.read(shape)
+  Legacy.compile(rule_file.write(table, random_rules(seed, table.extent(), 8)))
 }

@@ -3,9 +3,7 @@ import server/scenarios { CommandResult, read_file, read_file_bytes, run_command
 import ../buyers { random_buyer }
 import ../legacy { Legacy }
 import ../plain_report { edges_in, expected_report }
-import ../rule_file
-import ../samples { random_rules, random_table }
-import ../tables
+import ../samples { random_table, table_from_random_rules }
 import ./fixtures { export_buyer, navels, with_navels, with_tool }
 
 // Runs `check` for several drawn buyers, and compares its whole output with the model's.
@@ -92,7 +90,5 @@ test "check agrees with the old lookup, on random cells" (seed: u32, buyer_seed:
 
 test "check agrees with the old lookup, on overlapping rules" (seed: u32, buyer_seed: u32)
     with scenarios {
-  shape = tables.read(random_table(seed, most_edges: 8))
-  written = rule_file.write(shape, random_rules(seed, shape.extent(), 8))
-  check_against_model(Legacy.compile(written), buyer_seed)
+  check_against_model(table_from_random_rules(seed, random_table(seed, most_edges: 8)), buyer_seed)
 }

@@ -4,6 +4,7 @@ import server/scenarios {
   write_file,
 }
 import ../legacy { Legacy }
+import ../samples { full_table, stripes }
 import ./fixtures { navels, refused, with_navels, with_tool }
 
 const strict_buyer = """
@@ -17,13 +18,6 @@ fn with_strict_buyer(scene: fn()) {
     write_file("strict_buyer", strict_buyer)
     scene()
   })
-}
-
-// Compiles rules for a table that has 31 weight edges, from 60 g to 360 g.
-fn full_table(rule_lines: [Text]) -> List<u8> {
-  weights = List.filled_by(31, at => "{60 + 10 * at} g").join(", ")
-  edges = "weight edges: {weights}\ncolor edges: none\nblemish edges: none\n"
-  Legacy.compile(edges + rule_lines.join("\n"))
 }
 
 test "repair prints what changed, and saves a table that passes check" with scenarios {
@@ -123,7 +117,6 @@ test "repair ends with the buyer's outlets that get no fruit in either table" wi
 
 test "repair gives the first failure that applies, and saves nothing" with scenarios {
   existing: Text? = each(none, "the only copy")
-  stripes = List.filled_by(31, at => "outlet {1 + at % 2}: weight under {60 + 10 * at} g")
   with_tool(() => {
     if existing is some(text) { write_file("new", text) }
     expect run_command("repair t buyer new 0") == refused(2, "buyer: no such file or folder")
@@ -131,7 +124,7 @@ test "repair gives the first failure that applies, and saves nothing" with scena
     expect run_command("repair t buyer new 0") == refused(2, "buyer: it has no requirements")
     write_file("buyer", "outlet 0: weight under 500 g\n")
     expect run_command("repair t buyer new 0") == refused(2, "t: no such file or folder")
-    write_file("t", full_table(stripes))
+    write_file("t", full_table(stripes()))
     expect run_command("repair t buyer new 0")
       == refused(1, "no fallback accepts weight 500 g, color 0, blemish 0.0%")
     expect run_command("repair t buyer new 3") == refused(1, "weight needs 32 edges")

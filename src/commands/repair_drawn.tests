@@ -5,10 +5,8 @@ import ../buyers { random_buyer }
 import ../legacy { Legacy }
 import ../plain_repair { expected_repair }
 import ../plain_report { edges_in }
-import ../rule_file
-import ../samples { crowded_table, old_outlets, random_rules, random_table }
+import ../samples { crowded_table, old_outlets, random_table, table_from_random_rules }
 import ../short_lists { check_short_list }
-import ../tables
 import ./fixtures { refused, with_tool }
 
 // Runs `repair` for a drawn buyer and fallbacks, and compares all that it does with the model.
@@ -63,7 +61,5 @@ test "repair agrees with the model, on random cells" (seed: u32, buyer_seed: u32
 
 test "repair agrees with the model, where edges are to spare" (seed: u32, buyer_seed: u32)
     with scenarios {
-  shape = tables.read(crowded_table(seed))
-  written = rule_file.write(shape, random_rules(seed, shape.extent(), 8))
-  repair_against_model(Legacy.compile(written), buyer_seed)
+  repair_against_model(table_from_random_rules(seed, crowded_table(seed)), buyer_seed)
 }

@@ -1,7 +1,7 @@
 // How `rules`, `check` and `repair` read a table's file.
 import server/scenarios { run_command, write_file }
 import ../legacy { Legacy }
-import ../samples { sealed }
+import ../samples { largest_table, sealed }
 import ./fixtures { easy_buyer, navels, refused, with_tool }
 
 test "a table that's missing or damaged gives no rules, report or repair" with scenarios {
@@ -35,15 +35,13 @@ test "a table that's missing or damaged gives no rules, report or repair" with s
 
 test "the largest table is read, and one more byte is too many" with scenarios {
   command = each("rules t", "check t buyer", "repair t buyer new 0")
-  var body = concat(["CGT1", [31, 31, 31]])
-  for at in 0..3 * 31 { body.put_be16(u16(1 + at % 31)) }
-  body.grow_by(32 * 32 * 32 / 2, 0x22)
+  largest = largest_table(List.filled(32 * 32 * 32 / 2, u8(0x22)))
 
   with_tool(() => {
     write_file("buyer", easy_buyer)
-    write_file("t", sealed(body))
+    write_file("t", largest)
     expect run_command(command).exit_code == 0
-    write_file("t", sealed(body) + [0])
+    write_file("t", largest + [0])
     expect run_command(command) == refused(2, "t: it's larger than any table")
   })
 }
