@@ -1,11 +1,10 @@
 // A slow model of `repair`, which shares no logic with it. It follows single fruit, on both sides
 // of every edge and limit, through the old C lookup.
 import ./buyers { Buyer, tops }
-import ./measures { ByMeasure, Fruit, Limits, Measure, Range, Reading }
-import ./plain_report { amount, edges_in, old_ranges, worded }
+import ./measures { Fruit, Measure, Range, Reading }
+import ./plain_ranges { Edges, all_pieces, amount, edges_in, old_ranges, worded_piece }
 import ./samples { old_outlets, readings_near }
 
-type Edges = ByMeasure<List<Reading>>
 type Outlets = Map<Fruit, u8>
 
 // `edges` and `outlets` are the new table's.
@@ -107,11 +106,16 @@ fn needed_edges(measure: Measure, after: Outlets) -> List<Reading> {
 
 fn moved_lines(cuts: Edges, before: Outlets, after: Outlets) -> Text {
   var by_pair = List<Text>.filled(16 * 16, ""), text = ""
-  for band in all_bands(cuts) {
-    fruit = Fruit { weight: band.weight.high, color: band.color.high, blemish: band.blemish.high }
-    from = before.get(fruit) else panic("every band's ends were sampled")
-    to = after.get(fruit) else panic("every band's ends were sampled")
-    if from != to { by_pair[16 * from + to].add(band_line(band)) }
+  for piece in all_pieces(cuts, ranges_between) {
+    fruit = Fruit {
+      weight: piece.weight.high,
+      color: piece.color.high,
+      blemish: piece.blemish.high,
+    }
+
+    from = before.get(fruit) else panic("every piece's ends were sampled")
+    to = after.get(fruit) else panic("every piece's ends were sampled")
+    if from != to { by_pair[16 * from + to].add("  {worded_piece(piece)}\n") }
   }
 
   for pair, lines in by_pair {
@@ -121,19 +125,6 @@ fn moved_lines(cuts: Edges, before: Outlets, after: Outlets) -> Text {
   }
 
   text
-}
-
-fn all_bands(cuts: Edges) -> List<Limits> {
-  colors = ranges_between(:color, cuts.color)
-  blemishes = ranges_between(:blemish, cuts.blemish)
-  var all = List<Limits>()
-  for weight in ranges_between(:weight, cuts.weight) {
-    for color in colors {
-      for blemish in blemishes { all.push(Limits { weight, color, blemish }) }
-    }
-  }
-
-  all
 }
 
 // Asks the old lookup about one edge at a time, since there may be more than a table holds.
@@ -146,11 +137,6 @@ fn ranges_between(measure: Measure, edges: [Reading]) -> List<Range> {
   }
 
   ranges
-}
-
-pub fn band_line(band: Limits) -> Text {
-  "  weight {worded(:weight, band.weight)}, color {worded(:color, band.color)}, "
-    + "blemish {worded(:blemish, band.blemish)}\n"
 }
 
 fn emptied_lines(before: Outlets, after: Outlets) -> Text {

@@ -2,8 +2,9 @@
 // ends, which outlet it feeds and which rule matches it first.
 import ./buyers { Buyer, Line, tops }
 import ./legacy { Legacy }
-import ./measures { ByMeasure, Fruit, Limits, Measure, Range, Reading }
-import ./samples { old_outlets, readings_near, sealed }
+import ./measures { Fruit, Limits, Measure, Range }
+import ./plain_ranges { all_pieces, edges_in, old_ranges, worded, worded_piece }
+import ./samples { old_outlets, readings_near }
 
 // `heading` is the line that the band belongs under.
 data Band { ranges: Limits, outlet: u8, heading: Text }
@@ -21,56 +22,6 @@ pub fn expected_report(packed: [u8], rule_text: Str, buyer: Buyer) -> Expected {
   }
 }
 
-pub fn edges_in(packed: [u8]) -> ByMeasure<List<Reading>> {
-  var edges = ByMeasure<List<Reading>> { weight: [], color: [], blemish: [] }, at = 7
-  for position, measure in Measure.all {
-    for _ in 0..packed[4 + position] {
-      edges.get(measure).push(packed.be16(at) else panic("the table is whole"))
-      at += 2
-    }
-  }
-
-  edges
-}
-
-// Asks the old lookup about a table with just these edges, whose bands feed outlets 1 and 2 in
-// turn.
-pub fn old_ranges(measure: Measure, edges: [Reading]) -> List<Range> {
-  var body = concat(["CGT1", [0, 0, 0]])
-  body[4 + Int(measure)] = u8(edges.size)
-  for edge in edges { body.put_be16(u16(edge)) }
-  body.grow_by((edges.size + 1) / 2, 0x12)
-  if edges.size % 2 == 0 { body.push(0x10) }
-
-  readings = readings_near(edges, tops.get(measure)).sorted()
-  fruit = readings.map(reading => Fruit { weight: reading, color: reading, blemish: reading })
-  outlets = old_outlets(sealed(body), fruit)
-
-  var ranges = List<Range>()
-  for at, reading in readings {
-    if at == 0 or outlets[at] != outlets[at - 1] {
-      ranges.push(Range { low: reading, high: reading })
-    }
-
-    ranges[ranges.size - 1].high = reading
-  }
-
-  ranges
-}
-
-fn all_ranges(edges: ByMeasure<List<Reading>>) -> List<Limits> {
-  colors = old_ranges(:color, edges.color)
-  blemishes = old_ranges(:blemish, edges.blemish)
-  var all = List<Limits>()
-  for weight in old_ranges(:weight, edges.weight) {
-    for color in colors {
-      for blemish in blemishes { all.push(Limits { weight, color, blemish }) }
-    }
-  }
-
-  all
-}
-
 // Returns the old lookup's outlet for a fruit from each band.
 fn outlets_of(packed: [u8], bands: [Limits]) -> List<u8> {
   old_outlets(packed, bands.map(ranges => Fruit {
@@ -83,7 +34,7 @@ fn outlets_of(packed: [u8], bands: [Limits]) -> List<u8> {
 // Each rule is compiled by itself, and takes its bands from those that earlier rules have left.
 fn bands_by_rule(packed: [u8], rule_text: Str) -> List<Band> {
   edge_lines = rule_text.lines()[..3].join("\n")
-  var bands = List<Band>(), left = all_ranges(edges_in(packed))
+  var bands = List<Band>(), left = all_pieces(edges_in(packed), old_ranges)
   for index, rule in rule_text.lines().filter(line => line.starts_with("outlet ")) {
     conditions = rule.cut(':').1 else panic("a rule has a colon")
     matches = outlets_of(Legacy.compile("{edge_lines}\noutlet 1:{conditions}"), left)
@@ -121,9 +72,7 @@ fn section(line: Line, feeding: [Band]) -> Expected {
   var text = "Outlet {line.outlet} requires {line.wording}\n{verdict}\n"
   for at, band in offending {
     if at == 0 or band.heading != offending[at - 1].heading { text.add("  {band.heading}\n") }
-    text.add("    weight {worded(:weight, band.ranges.weight)}, ")
-    text.add("color {worded(:color, band.ranges.color)}, ")
-    text.add("blemish {worded(:blemish, band.ranges.blemish)}: {faults(line, band).join(", ")}\n")
+    text.add("    {worded_piece(band.ranges)}: {faults(line, band).join(", ")}\n")
   }
 
   Expected { text, has_offenses: offending.size > 0 }
@@ -152,18 +101,4 @@ fn faults(line: Line, band: Band) -> List<Text> {
   }
 
   found
-}
-
-pub fn worded(measure: Measure, range: Range) -> Text {
-  if range.low == range.high { return amount(measure, range.low) }
-  if range.high == 65535 { return "{range.low} g or more" }
-  "{amount(measure, range.low)} to {amount(measure, range.high)}"
-}
-
-pub fn amount(measure: Measure, reading: Reading) -> Text {
-  match measure {
-    :weight => "{reading} g"
-    :color => "{reading}"
-    :blemish => "{(F64(reading) / 10.0).to_fixed(1)}%"
-  }
 }

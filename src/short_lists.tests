@@ -1,7 +1,7 @@
 // Judges what `repair --short` prints, from its text and the long list's alone. Bands can be joined
 // in several right ways, so it says what must be true of the lines, and doesn't work them out.
 import ./measures { Limits, Measure, Range, Reading }
-import ./plain_repair { band_line }
+import ./plain_ranges { worded_piece }
 
 // `heading` is any line that isn't a band.
 data Section { heading: Text, bands: List<Limits> }
@@ -64,7 +64,7 @@ fn sections(text: Str) -> List<Section> {
 fn band_in(line: Str) -> Limits {
   ranges = line.split(',').map(range_in)
   band = Limits { weight: ranges[0], color: ranges[1], blemish: ranges[2] }
-  expect band_line(band) == "{line}\n"
+  expect line == "  {worded_piece(band)}"
   band
 }
 

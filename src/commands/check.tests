@@ -2,7 +2,8 @@
 import server/scenarios { CommandResult, read_file, read_file_bytes, run_command, write_file }
 import ../buyers { random_buyer }
 import ../legacy { Legacy }
-import ../plain_report { edges_in, expected_report }
+import ../plain_ranges { edges_in }
+import ../plain_report { expected_report }
 import ../samples { random_table, table_from_random_rules }
 import ./fixtures { export_buyer, navels, with_navels, with_tool }
 

@@ -3,8 +3,8 @@ import random
 import server/scenarios { CommandResult, read_file_bytes, run_command, write_file }
 import ../buyers { random_buyer }
 import ../legacy { Legacy }
+import ../plain_ranges { edges_in }
 import ../plain_repair { expected_repair }
-import ../plain_report { edges_in }
 import ../samples { crowded_table, old_outlets, random_table, table_from_random_rules }
 import ../short_lists { check_short_list }
 import ./fixtures { refused, with_tool }
