@@ -1,4 +1,5 @@
-// How a measure's edges cut its readings into bands.
+// How a measure's edges cut its readings into bands. In the program's names, a band is a stretch of
+// one measure. What a user calls a band has a range of all three, and is a cell or a piece here.
 import ./measures { Measure, Range, Reading }
 
 pub const max_bands = 32

@@ -11,26 +11,30 @@ pub fn without_spares(rules: [Rule]) -> List<Rule> {
   claim every rule in result { rules.has(rule) }
 
   matches = first_matches(rules)
-  var kept = List<Rule>(), fallback = Grid<Outlet>.filled(end_of_belt)
+  var kept = List<Rule>()
+
+  // Where the rules that have been kept so far, which all come later, would send each cell.
+  var later_outlets = Grid<Outlet>.filled(end_of_belt)
   spec var reasons: [Cell] = []
   for at, rule in reverse rules {
     invariant every one in kept { rules.has(one) }
-    invariant every cell: Cell { fallback.at(cell) == outlet_by(kept.reversed(), cell) }
+    invariant every cell: Cell { later_outlets.at(cell) == outlet_by(kept.reversed(), cell) }
     invariant every cell: Cell {
-      any_match(rules[..at], cell) or fallback.at(cell) == outlet_by(rules[at..], cell)
+      any_match(rules[..at], cell) or later_outlets.at(cell) == outlet_by(rules[at..], cell)
     }
 
     invariant reasons.size == kept.size and every k, cell in reasons {
       not any_match(rules[..at], cell) and depends_on(kept.reversed(), k, cell)
     }
 
-    reason = grid.cells(rule.block)
-      .first_where(cell => { matches.at(cell) == at and fallback.at(cell) != rule.outlet })
+    reason = grid.cells(rule.block).first_where(cell => {
+      matches.at(cell) == at and later_outlets.at(cell) != rule.outlet
+    })
 
     if reason is some(cell) {
       spec reasons = [cell] + reasons
       kept.push(rule)
-      fallback.fill(rule.block, rule.outlet)
+      later_outlets.fill(rule.block, rule.outlet)
     }
   }
 

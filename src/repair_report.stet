@@ -1,8 +1,8 @@
 // Words what a repair changed, or why there can be none.
 import ./edge_plans { TooManyEdges }
-import ./measures { Fruit, Measure, Reading }
+import ./measures { Measure, Reading }
+import ./phrases { fruit_text, limits_text }
 import ./repairs { Repair, Stranded }
-import ./report { band_text }
 
 pub fn write(repair: Repair) -> Text {
   var text = changes(repair)
@@ -24,7 +24,7 @@ fn changes(repair: Repair) -> Text {
 
   for group in repair.moves.chunks_by(move => (move.from, move.to)) {
     text.add("Moved from outlet {group[0].from} to outlet {group[0].to}:\n")
-    for move in group { text.add("  {band_text(move.piece)}\n") }
+    for move in group { text.add("  {limits_text(move.piece)}\n") }
   }
 
   for outlet in repair.emptied { text.add("Outlet {outlet} now gets no fruit.\n") }
@@ -41,8 +41,4 @@ pub fn stranded_text(stranded: Stranded) -> Text {
 
 pub fn too_many_edges_text(crowded: TooManyEdges) -> Text {
   "{crowded.measure.name} needs {crowded.needed} edges"
-}
-
-fn fruit_text(fruit: Fruit) -> Text {
-  Measure.all.map(measure => "{measure.name} {measure.amount(fruit.get(measure))}").join(", ")
 }

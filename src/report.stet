@@ -1,7 +1,8 @@
 // Words an audit's findings for a packhouse manager, who calls a cell a band.
 import ./audit { Direction, Finding, Offense }
 import ./grid { Cell, Grid, block_of, contains }
-import ./measures { Limits, Measure, Range }
+import ./measures { Measure }
+import ./phrases { limits_text, range_text }
 import ./rule_file
 import ./rules { Rule, first_matches }
 import ./tables { Table }
@@ -55,10 +56,10 @@ fn by_rule(rules: [Rule], matches: Grid<Size?>, offenses: [Offense]) -> List<Gro
 }
 
 fn verdict(finding: Finding) -> Text {
-  bands = finding.cell_count.with_noun("band", "bands")
+  all_cells = finding.cell_count.with_noun("band", "bands")
   if finding.cell_count == 0 { return "OK, but the table sends it no fruit at all." }
-  if finding.offenses.is_empty() { return "OK: no unacceptable fruit in its {bands}." }
-  "FAILS: unacceptable fruit in {finding.offenses.size.with_commas()} of its {bands}."
+  if finding.offenses.is_empty() { return "OK: no unacceptable fruit in its {all_cells}." }
+  "FAILS: unacceptable fruit in {finding.offenses.size.with_commas()} of its {all_cells}."
 }
 
 fn offense_line(table: Table, offense: Offense) -> Text {
@@ -67,11 +68,7 @@ fn offense_line(table: Table, offense: Offense) -> Text {
     "{complaint(fault.measure, fault.direction)} at {range_text(fault.measure, fault.readings)}"
   })
 
-  "{band_text(sent)}: {faults.join(", ")}"
-}
-
-pub fn band_text(band: Limits) -> Text {
-  Measure.all.map(measure => "{measure.name} {range_text(measure, band.get(measure))}").join(", ")
+  "{limits_text(sent)}: {faults.join(", ")}"
 }
 
 table complaint(measure: Measure, direction: Direction) -> Str {
@@ -81,12 +78,4 @@ table complaint(measure: Measure, direction: Direction) -> Str {
   :color   | :too_high => "too orange"
   :blemish | :too_low  => "too clean"
   :blemish | :too_high => "too blemished"
-}
-
-// Both ends are included. The top of the weight scale isn't a weight that any fruit has.
-fn range_text(measure: Measure, range: Range) -> Text {
-  low = measure.amount(range.low)
-  if range.low == range.high { return low }
-  if measure == :weight and range.high == measure.top { return "{low} or more" }
-  "{low} to {measure.amount(range.high)}"
 }

@@ -9,11 +9,13 @@ import ./tables { Outlet, Table }
 pub data Routing { table: Table, wanted: List<Requirement>, fallbacks: List<Outlet> }
 
 fn Routing.accepts(self, outlet: Outlet, fruit: Fruit) -> Bool {
-  @wanted.all(line => line.outlet != outlet or meets(fruit, line.limits))
+  @wanted.all(requirement => requirement.outlet != outlet or meets(fruit, requirement.limits))
 }
 
 spec fn Routing.refuses(self, outlet: Outlet, fruit: Fruit) -> Bool {
-  any line in @wanted { line.outlet == outlet and not meets(fruit, line.limits) }
+  any requirement in @wanted {
+    requirement.outlet == outlet and not meets(fruit, requirement.limits)
+  }
 }
 
 spec fn Routing.all_refuse(self, outlets: [Outlet], fruit: Fruit) -> Bool {
@@ -23,8 +25,8 @@ spec fn Routing.all_refuse(self, outlets: [Outlet], fruit: Fruit) -> Bool {
 // Returns none if the fruit is stranded: it must move, and no fallback accepts it.
 pub fn Routing.destination(self, fruit: Fruit) -> Outlet? {
   spec own = @table.outlet_for(fruit)
-  claim every line in @wanted {
-    if result == line.outlet { meets(fruit, line.limits) }
+  claim every requirement in @wanted {
+    if result == requirement.outlet { meets(fruit, requirement.limits) }
   }
 
   claim (result == own) == not @refuses(own, fruit)
@@ -69,11 +71,13 @@ spec fn has_ends_of(measure: Measure, edges: [Reading], range: Range) -> Bool {
 fn Routing.possible_edges_of(self, measure: Measure) -> List<Reading> {
   claim pieces.are_valid(measure, result)
   claim every edge in @table.axes.get(measure).edges { result.has(edge) }
-  claim every line in @wanted { has_ends_of(measure, result, line.limits.get(measure)) }
+  claim every requirement in @wanted {
+    has_ends_of(measure, result, requirement.limits.get(measure))
+  }
 
   var edges = @table.axes.get(measure).edges
-  for line in @wanted {
-    range = line.limits.get(measure)
+  for requirement in @wanted {
+    range = requirement.limits.get(measure)
     if 0 < range.low <= measure.top { edges.push(edge_below(measure, range.low)) }
     if range.high < measure.top { edges.push(edge_below(measure, range.high + 1)) }
   }
