@@ -6,7 +6,10 @@ import ./repairs { Repair, Stranded }
 
 pub fn write(repair: Repair) -> Text {
   var text = changes(repair)
-  for outlet in repair.never_fed { text.add("Outlet {outlet} has a line, but gets no fruit.\n") }
+  for outlet in repair.unfed.never_fed {
+    text.add("Outlet {outlet} has a line, but gets no fruit.\n")
+  }
+
   text
 }
 
@@ -27,7 +30,7 @@ fn changes(repair: Repair) -> Text {
     for move in group { text.add("  {limits_text(move.piece)}\n") }
   }
 
-  for outlet in repair.emptied { text.add("Outlet {outlet} now gets no fruit.\n") }
+  for outlet in repair.unfed.emptied { text.add("Outlet {outlet} now gets no fruit.\n") }
   text
 }
 

@@ -6,18 +6,11 @@ import ./measures { ByMeasure, Fruit, Limits, Measure, meets, whole_scales }
 import ./pieces { Edges, lowest, share_piece }
 import ./routing { Routing }
 import ./tables { Axes, Outlet, Table }
+import ./unfed_outlets { Unfed, are_emptied, are_never_fed, gets_fruit }
 
 pub data Move { from: Outlet, to: Outlet, piece: Limits }
 
-// `emptied` has the outlets that had fruit, and now have none. `never_fed` has the buyer's outlets
-// that get no fruit from either table.
-pub data Repair {
-  table: Table,
-  edges: ByMeasure<EdgePlan>,
-  moves: List<Move>,
-  emptied: List<Outlet>,
-  never_fed: List<Outlet>,
-}
+pub data Repair { table: Table, edges: ByMeasure<EdgePlan>, moves: List<Move>, unfed: Unfed }
 
 pub data Stranded { fruit: Fruit }
 
@@ -47,40 +40,20 @@ spec fn is_true_of(move: Move, before: Table, after: Table) -> Bool {
   }
 }
 
-spec fn are_emptied(outlets: [Outlet], before: Table, after: Table) -> Bool {
-  every outlet: Outlet {
-    outlets.has(outlet) == (gets_fruit(outlet, before) and not gets_fruit(outlet, after))
-  }
-}
-
-spec fn are_never_fed(outlets: [Outlet], routing: Routing, after: Table) -> Bool {
-  every outlet: Outlet {
-    outlets.has(outlet)
-      == ((any requirement in routing.wanted { requirement.outlet == outlet })
-        and not gets_fruit(outlet, routing.table)
-        and not gets_fruit(outlet, after))
-  }
-}
-
-spec fn gets_fruit(outlet: Outlet, table: Table) -> Bool {
-  opaque
-
-  any fruit: Fruit {
-    meets(fruit, whole_scales) and table.outlet_for(fruit) == outlet
-  }
-}
-
 pub fn repair(routing: Routing) -> Repair {
   claim if succeeds { follows(result.table, routing) }
   claim if succeeds { audit.meets_all(result.table, routing.wanted) }
   claim if succeeds { are_moves_between(result.moves, routing.table, result.table) }
-  claim if succeeds { are_emptied(result.emptied, routing.table, result.table) }
-  claim if succeeds { are_never_fed(result.never_fed, routing, result.table) }
+  claim if succeeds {
+    are_emptied(result.unfed.emptied, routing.table, result.table)
+  }
+
+  claim if succeeds { are_never_fed(result.unfed.never_fed, routing, result.table) }
 
   // No buyer is left without fruit unnoticed, and none is named twice.
   claim if succeeds {
     every requirement in routing.wanted {
-      (result.emptied + result.never_fed).count(outlet => outlet == requirement.outlet)
+      (result.unfed.emptied + result.unfed.never_fed).count(outlet => outlet == requirement.outlet)
         == if gets_fruit(requirement.outlet, result.table) { 0 } else { 1 }
     }
   }
@@ -111,8 +84,7 @@ pub fn repair(routing: Routing) -> Repair {
     table,
     edges: ByMeasure { weight, color, blemish },
     moves: by_outlets(moves_between(routing.table, table, all_edges)),
-    emptied: emptied_outlets(routing.table, table),
-    never_fed: never_fed_outlets(routing, table),
+    unfed: unfed_outlets.find(routing, table),
   }
 }
 
@@ -227,39 +199,4 @@ fn by_outlets(moves: [Move]) -> List<Move> {
 
 fn move_of(before: Table, after: Table, piece: Limits) -> Move {
   Move { from: before.outlet_for(lowest(piece)), to: after.outlet_for(lowest(piece)), piece }
-}
-
-spec fn has_no_repeats(outlets: [Outlet]) -> Bool {
-  every outlet: Outlet { outlets.count(one => one == outlet) <= 1 }
-}
-
-fn emptied_outlets(before: Table, after: Table) -> List<Outlet> {
-  claim are_emptied(result, before, after), has_no_repeats(result)
-
-  List
-    .filled_by(16, outlet => Outlet(outlet))
-    .filter(outlet => feeds(before, outlet) and not feeds(after, outlet))
-}
-
-fn never_fed_outlets(routing: Routing, after: Table) -> List<Outlet> {
-  claim are_never_fed(result, routing, after), has_no_repeats(result)
-
-  List
-    .filled_by(16, outlet => Outlet(outlet))
-    .filter(
-      outlet => routing.wanted.any(requirement => requirement.outlet == outlet)
-        and not feeds(routing.table, outlet)
-        and not feeds(after, outlet)
-    )
-}
-
-fn feeds(table: Table, outlet: Outlet) -> Bool {
-  claim result == gets_fruit(outlet, table)
-
-  prove every cell in grid.cells(table.extent()) { gets_fruit(table.outlets.at(cell), table) } by {
-    sent = table.readings(block_of(cell))
-    prove table.outlet_for(lowest(sent)) == table.outlets.at(cell)
-  }
-
-  grid.cells(table.extent()).any(cell => table.outlets.at(cell) == outlet)
 }

@@ -9,7 +9,7 @@ fn repair_of(packed: [u8], buyer: Str, fallbacks: [Outlet]) -> Repair {
 test "a table that meets the requirements stays the same" {
   repaired = repair_of(eight_cells(), "outlet 7: weight at least 100 g", [7])
   expect tables.pack(repaired.table) == eight_cells()
-  expect repaired.moves == [] and repaired.emptied == []
+  expect repaired.moves == [] and repaired.unfed.emptied == []
 }
 
 test "moves go by old outlet and then new, and split a band at a limit" {
@@ -27,7 +27,7 @@ test "an outlet isn't emptied if it never had fruit, or gets other fruit in its 
     outlet 1: weight at least 120 g
     """
 
-  expect repair_of(eight_cells(), buyer, [3, 0]).emptied == [1, 8]
+  expect repair_of(eight_cells(), buyer, [3, 0]).unfed.emptied == [1, 8]
 }
 
 // Neighboring cells feed outlets 1 and 2 in turn.

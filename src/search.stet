@@ -4,6 +4,7 @@ import ./draft { Draft }
 import ./grid { Block, Cell, Grid, block_around, block_of, contains }
 import ./measures { Measure }
 import ./rules { Rule, end_of_belt }
+import ./tables { all_outlets }
 
 // `gain` counts the undecided cells that the rule would decide, and `share` is their part of all
 // that its outlet has left.
@@ -37,7 +38,7 @@ pub fn best_proposals(draft: Draft) -> List<Proposal> {
 
   undecided = draft.undecided(draft.table.extent())
   var proposals = List<Proposal>()
-  for outlet in u8(0)..16 {
+  for outlet in all_outlets {
     members = undecided.filter(cell => draft.table.outlets.at(cell) == outlet)
     if not members.is_empty() { proposals.append(proposals_for(draft, members)) }
   }

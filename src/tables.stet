@@ -6,7 +6,11 @@ import ./bands { Axis, max_bands }
 import ./grid { Block, Cell, Grid, contains, is_within }
 import ./measures { ByMeasure, Fruit, Limits, Measure, Reading, meets, whole_scales }
 
-pub type Outlet = u8 where it <= 15
+const max_outlet = 15
+
+pub type Outlet = u8 where it <= max_outlet
+
+pub const all_outlets: List<Outlet> = List.filled_by(max_outlet + 1, number => Outlet(number))
 
 pub type Axes = ByMeasure<Axis>
   where it.weight.measure == :weight
