@@ -1,6 +1,7 @@
 // Reads a buyer's requirements. Each line is worded like a rule, but its limits can be anywhere:
 //
 //   outlet 1: weight at least 150 g and under 300 g, blemish at most 1.5%  # a comment
+import ./comments { may_hide_requirement }
 import ./measures { Fruit, Limits, Measure, Range, Reading, meets, whole_scales }
 import ./tables { Outlet }
 
@@ -90,29 +91,6 @@ pub fn parse(text: Str) -> List<Requirement> {
   }
 
   parsed
-}
-
-// Joining two files puts the second's first line in a comment, if the first ends in one with no
-// line end. A line that's commented out on purpose has only # signs and white space before it.
-fn may_hide_requirement(line: Str) -> Bool {
-  (content, some(comment)) = line.cut('#') else return false
-  parts = comment.split_text("outlet")
-  is_commented_out = content.is_blank() and parts[0].replace("#", "").is_blank()
-  for at, after_outlet in parts[1..] {
-    if at == 0 and is_commented_out { continue }
-    if starts_with_number_and_colon(after_outlet) { return true }
-  }
-
-  false
-}
-
-const decimal_digits = ascii_set("0123456789")
-
-// This is looser than `parse_outlet`, so that a mistyped requirement isn't hidden either.
-fn starts_with_number_and_colon(text: Str) -> Bool {
-  (head, some(_)) = text.cut(':') else return false
-  start = head.find_in(decimal_digits) else return false
-  head[..start].is_blank() and head[head.skip(start, decimal_digits)..].is_blank()
 }
 
 fn parse_line(line: Str) -> Requirement {
